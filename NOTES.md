@@ -1,0 +1,24 @@
+# Notes
+
+## Open questions about the spec
+SPEC.md is a brief. These choices change the numbers, so the owner should confirm them.
+- **How long is a pause?** Taken as random: after each tick the card changes state with a fixed
+  chance, set by the average length of its spells of writing and pausing. A card whose pauses all
+  have the same length would have fewer very long ones.
+- **What is the card doing when the burst starts?** Taken as whatever it would be doing at a random
+  moment, unless its description says. The buffer starts empty.
+- **When is memory freed?** Taken as bit by bit, as the card writes. A camera that holds a whole
+  picture until its last byte is written stalls sooner.
+- **Are the sizes in one burst related?** Taken as independent draws from the scene's odds. If
+  large pictures come in runs, list a scene of only large pictures too.
+
+## Rules that must always hold
+1. The odds are exact: they're what I'd get by listing every way that a burst can go.
+2. A frame is accepted only if all of it fits in the buffer, and always if it does.
+3. The chances of stalling at each frame and of finishing the burst total exactly one.
+4. The advertised count meets my confidence for every scene on every card, and no larger count does.
+5. The extra memory is enough for my target for every scene on every card, and no less would do.
+6. Rounding never makes a burst look safer than it is, or a possible stall look impossible.
+7. A mistake in my description is refused and pointed out, never guessed at.
+
+## Other rules
