@@ -1,0 +1,95 @@
+// Exact fractions that are 0 or more. Every chance and every measurement is one of these.
+import big { Nat }
+
+// It needn't be in lowest terms, which are slow to find for long numbers. So use `compare` to
+// compare values, and not `==`.
+pub data Fraction { numerator: Nat, denominator: Nat } where not denominator.is_zero()
+
+pub fn ratio(numerator: u64, denominator: u64) -> Fraction {
+  require denominator > 0
+
+  Fraction { numerator: Nat.from_u64(numerator), denominator: Nat.from_u64(denominator) }
+}
+
+pub fn whole(number: u64) -> Fraction { ratio(number, 1) }
+
+// Reads a number such as 12, 29.97 or 1/3.
+pub fn parse(text: Str) -> Fraction? {
+  if text.cut('/') is (above, some(below)) {
+    numerator = try Nat.parse_decimal(above)
+    denominator = try Nat.parse_decimal(below)
+    if denominator.is_zero() { return none }
+    return Fraction { numerator, denominator }
+  }
+
+  (units, after_point) = text.cut('.')
+  if units.is_empty() or after_point == "" { return none }
+  decimals = after_point else ""
+  numerator = try Nat.parse_decimal("{units}{decimals}")
+  Fraction { numerator, denominator: Nat.from_u64(10).pow(decimals.size) }
+}
+
+pub fn Fraction.is_zero(self) -> Bool { @numerator.is_zero() }
+
+// Returns -1, 0 or 1, as this is less than, equal to or more than `other`.
+pub fn Fraction.compare(self, other: Fraction) -> Int {
+  @numerator.mul(other.denominator).compare(other.numerator.mul(@denominator))
+}
+
+pub fn Fraction.add(self, other: Fraction) -> Fraction {
+  Fraction {
+    numerator: @numerator.mul(other.denominator).add(other.numerator.mul(@denominator)),
+    denominator: @denominator.mul(other.denominator),
+  }.reduced()
+}
+
+pub fn Fraction.mul(self, other: Fraction) -> Fraction {
+  Fraction {
+    numerator: @numerator.mul(other.numerator),
+    denominator: @denominator.mul(other.denominator),
+  }.reduced()
+}
+
+pub fn Fraction.div(self, divisor: Fraction) -> Fraction {
+  require not divisor.is_zero()
+
+  @mul(Fraction { numerator: divisor.denominator, denominator: divisor.numerator })
+}
+
+// Returns the same value in lowest terms.
+pub fn Fraction.reduced(self) -> Fraction {
+  common = @numerator.gcd(@denominator)
+  Fraction {
+    numerator: divide_exactly(@numerator, common),
+    denominator: divide_exactly(@denominator, common),
+  }
+}
+
+// Returns the least number that makes each of these fractions whole when multiplied by it.
+pub fn common_denominator(fractions: [Fraction]) -> Nat {
+  var common = Nat.from_u64(1)
+  for fraction in fractions {
+    denominator = fraction.reduced().denominator
+    common = common.mul(divide_exactly(denominator, denominator.gcd(common)))
+  }
+
+  common
+}
+
+// Returns the numerator that this has over `denominator`, which comes from `common_denominator`.
+pub fn Fraction.numerator_over(self, denominator: Nat) -> Nat {
+  divide_exactly(@numerator.mul(denominator), @denominator)
+}
+
+fn divide_exactly(dividend: Nat, divisor: Nat) -> Nat {
+  division = dividend.div_rem(divisor) else panic("the divisor isn't zero")
+  if not division.remainder.is_zero() { panic("the divisor is a factor of the dividend") }
+  division.quotient
+}
+
+// Writes it in lowest terms, as in 3/4, or as a whole number.
+pub fn Fraction.exact_text(self) -> Text {
+  lowest = @reduced()
+  if lowest.denominator == Nat.from_u64(1) { return "{lowest.numerator}" }
+  "{lowest.numerator}/{lowest.denominator}"
+}
