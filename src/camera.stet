@@ -1,0 +1,34 @@
+// A camera as the calculation sees it, in whole numbers: time in ticks, memory in a unit that
+// divides every size, and chances as weights.
+
+// The largest amount or weight. It leaves room to add a few of them in an Int.
+pub const max_number = 1 << 60
+
+// An amount of memory.
+pub type Amount = Int where 0 <= it <= max_number
+
+// An outcome's chance is its weight, divided by the total weight of it and its alternatives.
+pub type Weight = Int where 0 <= it <= max_number
+
+pub type Count = Int where 1 <= it <= max_number
+
+pub data PictureSize { amount: Amount, weight: Count }
+
+pub data Scene { name: Text, sizes: List<PictureSize> }
+  where 1 <= sizes.sum(size => size.weight) <= max_number
+
+pub fn Scene.total_weight(self) -> Weight { @sizes.sum(size => size.weight) }
+
+// The odds of each state that a card may be in.
+pub data StateOdds { writing: Weight, paused: Weight } where 1 <= writing + paused <= max_number
+
+pub fn StateOdds.total_weight(self) -> Weight { @writing + @paused }
+
+pub data Card {
+  name: Text,
+  ticks_per_frame: Count,
+  written_per_tick: Amount,
+  first_tick: StateOdds,
+  after_writing: StateOdds,
+  after_pausing: StateOdds,
+} where after_writing.total_weight() == after_pausing.total_weight()
