@@ -1,5 +1,6 @@
 // A camera as the calculation sees it, in whole numbers: time in ticks, memory in a unit that
 // divides every size, and chances as weights.
+import ./fraction { Fraction }
 
 // The largest amount or weight. It leaves room to add a few of them in an Int.
 pub const max_number = 1 << 60
@@ -32,3 +33,8 @@ pub data Card {
   after_writing: StateOdds,
   after_pausing: StateOdds,
 } where after_writing.total_weight() == after_pausing.total_weight()
+
+// How sure the company wants to be of a count.
+pub type Confidence = Fraction where not it.is_zero()
+
+pub data Camera { buffer: Amount, scenes: List<Scene>, cards: List<Card> }
