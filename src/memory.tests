@@ -1,0 +1,47 @@
+import ./fraction { ratio, whole }
+import ./samples { OneToThree, SmallCard, SmallScene, even_scene, steady_card }
+
+fn stuck_camera(buffer: Int) -> Camera {
+  Camera { buffer, scenes: [even_scene([1, 2])], cards: [steady_card(0)] }
+}
+
+test "certainty needs room for the worst case, and less confidence needs less" {
+  expect extra_steps(stuck_camera(3), 1, 4, whole(1)) == 5
+  expect extra_steps(stuck_camera(3), 1, 4, ratio(15, 16)) == 4
+  expect extra_steps(stuck_camera(3), 1, 4, ratio(1, 16)) == 1
+}
+
+test "memory is added in whole steps" {
+  expect extra_steps(stuck_camera(3), 2, 4, whole(1)) == 3
+  expect extra_steps(stuck_camera(3), 5, 4, whole(1)) == 1
+}
+
+test "a target that's already met needs nothing" {
+  expect extra_steps(stuck_camera(each(8, 9, max_number)), 1, 4, whole(1)) == 0
+}
+
+test "a buffer too large to count isn't an answer" {
+  camera = Camera { ..stuck_camera(0), scenes: [even_scene([max_number])] }
+  expect extra_steps(camera, 1, 1, whole(1)) == max_number
+  expect extra_steps(camera, 1, 2, whole(1)) is none
+}
+
+type Eighths = u8 where 1 <= it <= 8
+
+test "the answer is the one found by adding a step at a time" (
+  scenes: [SmallScene; 2],
+  cards: [SmallCard; 2],
+  buffer: OneToThree,
+  step: OneToThree,
+  eighths: Eighths,
+) {
+  camera = Camera { buffer, scenes: scenes.map(s => s.scene()), cards: cards.map(c => c.card()) }
+  confidence = ratio(eighths, 8)
+  var larger = copy camera, steps = 0
+  while advertised.rate(larger, 6, confidence).count < 6 {
+    larger.buffer += step
+    steps += 1
+  }
+
+  expect extra_steps(camera, step, 6, confidence) == steps
+}
