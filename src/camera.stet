@@ -1,5 +1,6 @@
 // A camera as the calculation sees it, in whole numbers: time in ticks, memory in a unit that
 // divides every size, and chances as weights.
+import big { Nat }
 import ./fraction { Fraction }
 
 // The largest amount or weight. It leaves room to add a few of them in an Int.
@@ -12,6 +13,12 @@ pub type Amount = Int where 0 <= it <= max_number
 pub type Weight = Int where 0 <= it <= max_number
 
 pub type Count = Int where 1 <= it <= max_number
+
+// Returns none if the number is too large to be an amount, a weight or a count.
+pub fn small_number(number: Nat) -> Int? {
+  value = try number.to_u64()
+  if value <= max_number { Int(value) } else { none }
+}
 
 pub data PictureSize { amount: Amount, weight: Count }
 

@@ -1,0 +1,235 @@
+// Reads the engineer's description of a camera. README.md gives the format.
+import ./camera { Confidence, Count }
+import ./fraction { Fraction, ratio, whole }
+
+// Memory is in megabytes, and time is in seconds.
+pub data Description {
+  buffer: Fraction,
+  frame_rate: Positive,
+  ticks_per_frame: Count,
+  burst: Count,
+  confidence: Confidence,
+  target: Count,
+  memory_step: Positive,
+  scenes: List<Scene>,
+  cards: List<Card>,
+}
+
+pub type Positive = Fraction where not it.is_zero()
+
+pub data Scene { name: Text, line: Int, sizes: List<PictureSize> }
+pub data PictureSize { megabytes: Fraction, chance: Positive }
+
+pub data Card { name: Text, line: Int, speed: Fraction, pausing: Pausing? }
+pub data Pausing { writes_for: Positive, pauses_for: Positive, start: Start }
+pub type Start = writing | paused | either
+
+pub data Mistake { line: Int?, message: Text }
+
+type Place = camera | scene | card
+
+table Key         | word: Str         | place: Place | example: Str {
+  buffer          | "buffer"          | :camera      | "512 MB"
+  frame_rate      | "frame-rate"      | :camera      | "10 fps"
+  ticks_per_frame | "ticks-per-frame" | :camera      | "2"
+  burst           | "burst"           | :camera      | "60 frames"
+  confidence      | "confidence"      | :camera      | "99%"
+  target          | "target"          | :camera      | "40 frames"
+  memory_step     | "memory-step"     | :camera      | "64 MB"
+  picture_size    | "size"            | :scene       | "24 MB 60%"
+  speed           | "speed"           | :card        | "160 MB/s"
+  writes_for      | "writes-for"      | :card        | "2 s"
+  pauses_for      | "pauses-for"      | :card        | "250 ms"
+  starts          | "starts"          | :card        | "paused"
+}
+
+// One line, such as "buffer 512 MB".
+data Entry { line: Int, key: Key, value: Text }
+
+// The lines about the camera itself, or those under the heading of a scene or a card.
+data Section { place: Place, name: Text, line: Int, entries: List<Entry> = [] }
+
+pub fn parse(text: Str) -> Description {
+  sections = split_sections(text)
+  top = sections[0]
+  description = Description {
+    buffer: top.required(:buffer).megabytes(),
+    frame_rate: top.required(:frame_rate).frame_rate(),
+    ticks_per_frame: top.required(:ticks_per_frame).count([""]),
+    burst: top.required(:burst).count(frame_words),
+    confidence: top.required(:confidence).confidence(),
+    target: top.required(:target).count(frame_words),
+    memory_step: if top.find(:memory_step) is some(entry) { entry.megabytes() } else { whole(1) },
+    scenes: sections.filter(section => section.place == :scene).map(section => section.scene()),
+    cards: sections.filter(section => section.place == :card).map(section => section.card()),
+  }
+
+  if description.scenes.is_empty() { fail top.mistake("needs a scene, as in \"scene plain\"") }
+  if description.cards.is_empty() { fail top.mistake("needs a card, as in \"card fast\"") }
+  if description.target > description.burst {
+    fail top.required(:target).mistake("can't be more than the burst, of {description.burst}")
+  }
+
+  description
+}
+
+// The camera's own section comes first, and gathers its lines from anywhere in the text.
+fn split_sections(text: Str) -> List<Section> {
+  var sections: List<Section> = [Section { place: :camera, name: "", line: 0 }]
+  for index, content in text.lines() {
+    line = index + 1
+    words = content.cut('#').0.words().list()
+    word = words.first() else continue
+    value = words[1..].join(" ")
+    if Place.from_name(word) is some(place) and place != :camera {
+      sections.push(new_section(place, value, line, sections))
+      continue
+    }
+
+    key = Key.all.first_where(key => key.word == word) else fail unknown_word(word, line)
+    entry = Entry { line, key, value }
+    edit section = sections[if key.place == :camera { 0 } else { sections.size - 1 }]
+    if section.place != key.place { fail entry.mistake("belongs under a {key.place.name}") }
+    if key != :picture_size and section.find(key) is some(first) {
+      fail entry.mistake("was already given, on line {first.line}")
+    }
+
+    section.entries.push(entry)
+  }
+
+  sections
+}
+
+fn new_section(place: Place, name: Str, line: Int, earlier: [Section]) -> Section {
+  if name.is_empty() or name.chars.any(c => c.is_unsafe_to_print()) {
+    fail Mistake { line, message: "a {place.name} needs a printable name" }
+  }
+
+  section = Section { place, name, line }
+  if earlier.first_where(other => other.place == place and other.name == name) is some(first) {
+    fail section.mistake("was already given, on line {first.line}")
+  }
+
+  section
+}
+
+fn unknown_word(word: Str, line: Int) -> Mistake {
+  known = Key.all.map(key => key.word).join(", ")
+  Mistake { line, message: "\"{word}\" isn't one of {known}, scene or card" }
+}
+
+fn Section.find(self, key: Key) -> Entry? { @entries.first_where(entry => entry.key == key) }
+
+fn Section.required(self, key: Key) -> Entry {
+  @find(key) else fail @mistake("needs a line such as \"{key.word} {key.example}\"")
+}
+
+fn Section.mistake(self, problem: Str) -> Mistake {
+  if @place == :camera {
+    return Mistake { line: none, message: "the camera {problem}" }
+  }
+
+  Mistake { line: @line, message: "{@place.name} \"{@name}\" {problem}" }
+}
+
+fn Section.scene(self) -> Scene {
+  _ = @required(:picture_size)
+  var sizes = List<PictureSize>(), total = whole(0)
+  for entry in @entries {
+    (amount, some(odds)) = entry.value.cut_last(' ') else fail entry.misspelled()
+    megabytes = Entry { ..entry, value: amount }.megabytes()
+    chance = Entry { ..entry, value: odds }.chance()
+    total = total.add(chance)
+    if not chance.is_zero() { sizes.push(PictureSize { megabytes, chance }) }
+  }
+
+  if total.compare(whole(1)) != 0 {
+    fail @mistake("has chances that total {total.exact_text()}, and not 1")
+  }
+
+  Scene { name: @name, line: @line, sizes }
+}
+
+fn Section.card(self) -> Card {
+  speed = @required(:speed).measure(unit => megabytes_in(try unit.strip_suffix("/s")))
+  if @entries.size == 1 {
+    return Card { name: @name, line: @line, speed, pausing: none }
+  }
+
+  pausing = Pausing {
+    writes_for: @required(:writes_for).seconds(),
+    pauses_for: @required(:pauses_for).seconds(),
+    start: if @find(:starts) is some(entry) { entry.start() } else { :either },
+  }
+
+  Card { name: @name, line: @line, speed, pausing }
+}
+
+fn Entry.mistake(self, problem: Str) -> Mistake {
+  Mistake { line: @line, message: "{@key.word} {problem}" }
+}
+
+fn Entry.misspelled(self) -> Mistake {
+  @mistake("should be written as in \"{@key.word} {@key.example}\"")
+}
+
+const number_characters = ascii_set("0123456789./")
+const frame_words: List<Text> = ["frames", "frame", ""]
+
+// Reads a number and its unit. `worth` gives the size of each unit that's allowed.
+fn Entry.measure(self, worth: fn(Str) -> Fraction?) -> Fraction {
+  unit_start = @value.skip(0, number_characters)
+  number = fraction.parse(@value[..unit_start]) else fail @misspelled()
+  number.mul(worth(@value[unit_start..].trim()) else fail @misspelled())
+}
+
+fn Entry.positive(self, worth: fn(Str) -> Fraction?) -> Positive {
+  Positive.of(@measure(worth)) else fail @mistake("has to be more than 0")
+}
+
+table megabytes_in(unit: Str) -> Fraction? {
+  "kB" => ratio(1, 1000)
+  "MB" => whole(1)
+  "GB" => whole(1000)
+  else => none
+}
+
+table seconds_in(unit: Str) -> Fraction? {
+  "ms" => ratio(1, 1000)
+  "s"  => whole(1)
+  else => none
+}
+
+table share_in(unit: Str) -> Fraction? {
+  "%"  => ratio(1, 100)
+  ""   => whole(1)
+  else => none
+}
+
+fn Entry.megabytes(self) -> Positive { @positive(megabytes_in) }
+
+fn Entry.seconds(self) -> Positive { @positive(seconds_in) }
+
+fn Entry.frame_rate(self) -> Positive {
+  @positive(unit => if unit == "fps" { whole(1) } else { none })
+}
+
+fn Entry.count(self, units: [Text]) -> Count {
+  number = @positive(unit => if units.has(unit) { whole(1) } else { none }).reduced()
+  if number.denominator.to_u64() != 1 { fail @mistake("has to be a whole number") }
+  camera.small_number(number.numerator) else fail @mistake("is too large to count")
+}
+
+fn Entry.chance(self) -> Fraction {
+  chance = @measure(share_in)
+  if chance.compare(whole(1)) > 0 { fail @mistake("has a chance of more than 100%") }
+  chance
+}
+
+fn Entry.confidence(self) -> Confidence {
+  Confidence.of(@chance()) else fail @mistake("has to be more than 0")
+}
+
+fn Entry.start(self) -> Start {
+  Start.from_name(@value) else fail @mistake("has to be writing, paused or either")
+}

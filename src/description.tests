@@ -1,0 +1,92 @@
+const sample = """
+  buffer 0.5 GB  # A comment.
+  frame-rate 29.97 fps
+  ticks-per-frame 2
+  burst 60 frames
+  confidence 99.5%
+
+  scene plain sky
+    size 18MB 1/4
+    size 500 kB 75%
+    size 90 MB 0%
+  card slow
+    speed 90 MB/s
+    writes-for 2 s
+    pauses-for 250 ms
+  target 40
+  """
+
+test "every part of a description is read, in megabytes and seconds" {
+  found = parse(sample.replace("\n", each("\n", "\r\n")))
+  expect found.buffer == whole(500) and found.frame_rate == ratio(2997, 100)
+  expect (found.ticks_per_frame, found.burst, found.target) == (2, 60, 40)
+  expect found.confidence == ratio(199, 200) and found.memory_step == whole(1)
+
+  sizes: List<PictureSize> = [
+    PictureSize { megabytes: whole(18), chance: ratio(1, 4) },
+    PictureSize { megabytes: ratio(1, 2), chance: ratio(3, 4) },
+  ]
+  expect found.scenes == [Scene { name: "plain sky", line: 7, sizes }]
+
+  pausing = Pausing { writes_for: whole(2), pauses_for: ratio(1, 4), start: :either }
+  expect found.cards == [Card { name: "slow", line: 11, speed: whole(90), pausing }]
+}
+
+test "the optional lines are read" {
+  found = parse("{sample}\nstarts paused\nmemory-step 64 MB\ncard steady\nspeed 0 GB/s")
+  expect found.memory_step == whole(64)
+  expect found.cards[0].pausing?.start == :paused
+  expect found.cards[1] == Card { name: "steady", line: 18, speed: whole(0), pausing: none }
+}
+
+// Returns the complaint about the sample, once `right` has been changed to `wrong`.
+fn complaint(right: Str, wrong: Str) -> Text {
+  _ = parse(sample.replace(right, wrong)) catch e { return "{e.line else 0}: {e.message}" }
+  "none"
+}
+
+test "a bad value is refused" {
+  expect complaint("0.5 GB", each("500", "500 Mb", "-1 MB", "1,000 MB", "MB", "", "1 GB 1 GB"))
+    == `1: buffer should be written as in "buffer 512 MB"`
+  expect complaint("0.5 GB", "0 GB") == "1: buffer has to be more than 0"
+  expect complaint("29.97", "0") == "2: frame-rate has to be more than 0"
+  expect complaint("frame 2", "frame 0") == "3: ticks-per-frame has to be more than 0"
+  expect complaint("60", "60.5") == "4: burst has to be a whole number"
+  expect complaint("60", "99999999999999999999") == "4: burst is too large to count"
+  expect complaint("99.5%", each("99.5", "100.1%"))
+    == "5: confidence has a chance of more than 100%"
+  expect complaint("99.5%", "0%") == "5: confidence has to be more than 0"
+  expect complaint(" 1/4", "") == `8: size should be written as in "size 24 MB 60%"`
+  expect complaint("75%", "70%") == `7: scene "plain sky" has chances that total 19/20, and not 1`
+  expect complaint("MB/s", "MB") == `12: speed should be written as in "speed 160 MB/s"`
+  expect complaint("250 ms", "0 ms") == "14: pauses-for has to be more than 0"
+  expect complaint("ms", "ms\nstarts now") == "15: starts has to be writing, paused or either"
+  expect complaint("40", "61") == "15: target can't be more than the burst, of 60"
+}
+
+test "a line that's missing, repeated or out of place is refused" {
+  expect complaint("buffer", "#") == `0: the camera needs a line such as "buffer 512 MB"`
+  expect complaint("size", "#") == `7: scene "plain sky" needs a line such as "size 24 MB 60%"`
+  expect complaint("speed", "#") == `11: card "slow" needs a line such as "speed 160 MB/s"`
+  expect complaint("pauses", "#") == `11: card "slow" needs a line such as "pauses-for 250 ms"`
+  expect complaint("writes", "#") == `11: card "slow" needs a line such as "writes-for 2 s"`
+  expect complaint("target", "burst") == "15: burst was already given, on line 4"
+  expect complaint("target 40", "card slow") == `15: card "slow" was already given, on line 11`
+  expect complaint("scene", "#") == "8: size belongs under a scene"
+  expect complaint("card", "#") == "12: speed belongs under a card"
+  expect complaint("slow", each("", "\u{1b}[2J")) == "11: a card needs a printable name"
+  expect complaint("burst", "brust").starts_with(`4: "brust" isn't one of buffer, frame-rate, `)
+}
+
+test "a camera needs a scene and a card" {
+  (top, _) = sample.cut_text("scene")
+  expect parse("{top}target 1\ncard a\nspeed 1 MB/s") fails Mistake {
+    message: `the camera needs a scene, as in "scene plain"`,
+    ..,
+  }
+
+  expect parse("{top}target 1\nscene a\nsize 1 MB 1") fails Mistake {
+    message: `the camera needs a card, as in "card fast"`,
+    ..,
+  }
+}
