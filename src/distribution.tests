@@ -1,0 +1,50 @@
+import ./camera { Camera, PictureSize, Scene }
+import ./fraction { ratio, whole }
+import ./samples { SmallCard, SmallScene, even_scene, steady_card }
+
+fn table_for(camera: Camera, length: Int, confidence: Fraction, style: Style) -> List<Text> {
+  draw(advertised.rate(camera, length, confidence).outlooks[0][0], style).lines().map(line => line)
+}
+
+test "each frame that can stall has a row and a bar" {
+  camera = Camera { buffer: 5, scenes: [even_scene([1, 2, 2])], cards: [steady_card(0)] }
+  expect table_for(camera, 5, whole(1), :percentages) == [
+    "Frame  First delayed  None delayed yet",
+    "  1-2             0%              100%",
+    "    3       29.6297%          70.3703%  ###############",
+    "    4       59.2593%          11.1111%  ##############################",
+    "    5       10.6996%           0.4115%  #####",
+    " none        0.4115%",
+  ]
+}
+
+test "chances too small to show are added up, but not across the pair's count" {
+  sizes: List<PictureSize> = [
+    PictureSize { amount: 1, weight: 1_999_999 },
+    PictureSize { amount: 2, weight: 1 },
+  ]
+
+  camera = Camera { buffer: 1, scenes: [Scene { name: "rare", sizes }], cards: [steady_card(1)] }
+  expect table_for(camera, 11, ratio(999_999, 1_000_000), :percentages) == [
+    "Frame  First delayed  None delayed yet",
+    "  1-2       <0.0001%         >99.9999%",
+    " 3-11        0.0005%          99.9994%  ##############################",
+    " none       99.9994%",
+  ]
+}
+
+type SmallBuffer = u8 where it <= 12
+
+test "the fractions that are printed total exactly one" (
+  scene: SmallScene,
+  card: SmallCard,
+  buffer: SmallBuffer,
+) {
+  camera = Camera { buffer, scenes: [scene.scene()], cards: [card.card()] }
+  var total = whole(0)
+  for line in table_for(camera, 12, ratio(1, 2), :fractions)[1..] {
+    total = total.add(fraction.parse(line.words().list()[1]) else panic("it's a fraction"))
+  }
+
+  expect total == whole(1)
+}
