@@ -1,0 +1,63 @@
+// Estimates the odds in floating point, which is many times quicker than counting. An estimate only
+// tells the exact search where to look first, so a poor one costs time but changes no answer.
+import ./camera { Amount, Card, Confidence, Count, Scene, StateOdds }
+
+// The chance of one level of the buffer, by the card's state in the next tick.
+data Chances { writing: F64 = 0.0, paused: F64 = 0.0 }
+
+// Returns the chance of a stall that a confidence allows. It's subtracted before it's rounded, so
+// that a confidence close to 1 isn't taken for 1.
+pub fn allowed_risk(confidence: Confidence) -> F64 {
+  all = confidence.denominator.to_integer()
+  all.sub(confidence.numerator.to_integer()).divide_to_float(all)
+    else panic("a confidence is from 0 to 1")
+}
+
+// Returns roughly the chance that one of the first `length` frames is delayed.
+pub fn risk(scene: Scene, card: Card, buffer: Amount, length: Count) -> F64 {
+  var levels = Map<Amount, Chances>(), next = Map<Amount, Chances>(), delayed = 0.0
+  spread(edit levels, 0, 1.0, card.first_tick)
+  total_weight = F64(scene.total_weight())
+  for _ in 0..length {
+    for size in scene.sizes {
+      share = F64(size.weight) / total_weight
+      for level, chances in levels {
+        if level + size.amount <= buffer {
+          edit reached = next.get_or_insert(level + size.amount, Chances {})
+          reached.writing += chances.writing * share
+          reached.paused += chances.paused * share
+        } else {
+          delayed += (chances.writing + chances.paused) * share
+        }
+      }
+    }
+
+    swap(edit levels, edit next)
+    next.clear()
+    for _ in 0..card.ticks_per_frame {
+      for level, chances in levels {
+        spread(
+          edit next,
+          max(level - card.written_per_tick, 0),
+          chances.writing,
+          card.after_writing,
+        )
+        spread(edit next, level, chances.paused, card.after_pausing)
+      }
+
+      swap(edit levels, edit next)
+      next.clear()
+    }
+  }
+
+  delayed
+}
+
+fn spread(edit levels: Map<Amount, Chances>, level: Amount, chance: F64, odds: StateOdds) {
+  if chance == 0.0 { return }
+
+  share = chance / F64(odds.total_weight())
+  edit reached = levels.get_or_insert(level, Chances {})
+  reached.writing += share * F64(odds.writing)
+  reached.paused += share * F64(odds.paused)
+}
