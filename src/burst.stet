@@ -5,6 +5,7 @@
 import big { Nat }
 import ./camera { Amount, Card, Count, Scene, StateOdds, Weight }
 import ./fraction { Fraction }
+import ./tally { add_product }
 
 // What has become of the burst by one frame. Both counts are out of `all_ways`.
 pub data Frame {
@@ -101,7 +102,5 @@ fn count_ways(levels: Levels) -> Nat {
 
   total
 }
-
-fn add_product(edit sum: Nat, ways: Nat, weight: Weight) { sum = sum.add(ways.mul(as_nat(weight))) }
 
 fn as_nat(weight: Weight) -> Nat { Nat.from_u64(u64(weight)) }
