@@ -33,6 +33,10 @@ pub fn Fraction.is_zero(self) -> Bool { @numerator.is_zero() }
 
 // Returns -1, 0 or 1, as this is less than, equal to or more than `other`.
 pub fn Fraction.compare(self, other: Fraction) -> Int {
+  claim (result < 0)
+    == (@numerator.value() * other.denominator.value()
+      < other.numerator.value() * @denominator.value())
+
   @numerator.mul(other.denominator).compare(other.numerator.mul(@denominator))
 }
 
