@@ -1,7 +1,7 @@
 // Finds the burst length that a company can print.
 import parallel
 import ./burst { Frame }
-import ./camera { Camera, Confidence, Count }
+import ./camera { Camera, Confidence, Count, Trial }
 
 // The odds of a burst, and the longest count that they support.
 pub data Outlook { frames: List<Frame>, count: Int }
@@ -11,7 +11,7 @@ pub data Rating { outlooks: List<List<Outlook>>, count: Int }
 
 pub fn rate(camera: Camera, length: Count, confidence: Confidence) -> Rating {
   outlooks = parallel.map(camera.scenes, scene => parallel.map(camera.cards, card => {
-    frames = burst.follow(scene, card, camera.buffer, length)
+    frames = burst.follow(Trial { scene, card, buffer: camera.buffer }, length)
     count = confident_count(frames, confidence)
     Outlook { frames, count }
   }))

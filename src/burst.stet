@@ -2,9 +2,12 @@
 //
 // Each frame period begins with a picture, and then has the card's ticks. A chance is kept as a
 // whole number of equally likely ways, so that nothing is ever rounded or divided.
+part proofs/burst
+
 import big { Nat }
-import ./camera { Amount, Card, Count, Scene, StateOdds, Weight }
+import ./camera { Amount, Card, Count, Scene, StateOdds, Trial, Weight, max_number }
 import ./fraction { Fraction }
+import ./model { ways_from }
 import ./tally { add_product }
 
 // What has become of the burst by one frame. Both counts are out of `all_ways`.
@@ -28,54 +31,186 @@ data Ways { writing: Nat = Nat.zero(), paused: Nat = Nat.zero() }
 // Only the levels that can be reached are kept, so a fine unit of memory costs nothing in itself.
 type Levels = Map<Amount, Ways>
 
+// The ways to have stalled at any of these frames, on the last one's scale, if each frame's scale
+// is `growth` times the one before.
+pub spec fn stalled_ways(frames: [Frame], growth: Int) -> Int {
+  last = frames.last() else return 0
+  stalled_ways(frames[..frames.size - 1], growth) * growth + last.first_delayed.value()
+}
+
 // Returns each frame's odds, in order. They end early if a stall has become certain.
-pub fn follow(scene: Scene, card: Card, buffer: Amount, length: Count) -> List<Frame> {
-  var frames = List<Frame>(), levels = Levels()
-  var all_ways = as_nat(card.first_tick.total_weight())
-  levels[0] = Ways {
-    writing: as_nat(card.first_tick.writing),
-    paused: as_nat(card.first_tick.paused),
+pub fn follow(trial: Trial, length: Count) -> List<Frame> {
+  claim 1 <= result.size <= length
+  claim result.size == length or result[result.size - 1].on_time.value() == 0
+
+  // The odds are exactly the model's.
+  claim every index, frame in result {
+    frame.on_time.value() == model.lasting_ways(trial, index + 1)
+      and frame.all_ways.value() == model.all_ways(trial, index + 1)
   }
 
-  for _ in 0..length {
+  // At every frame, the chances of each stall so far and of lasting total exactly one.
+  claim every index, frame in result {
+    stalled_ways(result[..index + 1], model.period_ways(trial)) + frame.on_time.value()
+      == frame.all_ways.value()
+  }
+
+  var frames = List<Frame>(), levels = Levels()
+  var all_ways = as_nat(trial.card.first_tick.total_weight())
+  spread(edit levels, 0, Nat.from_u64(1), trial.card.first_tick)
+  for done in 0..length {
+    invariant frames.size == done
+    invariant every more in 1..=max_number - done {
+      onward(levels.entry_list(), trial, more, 0) == model.lasting_ways(trial, done + more)
+    }
+
+    invariant all_ways.value() * model.picture_ways(trial) == model.all_ways(trial, done + 1)
+    invariant stalled_ways(frames, model.period_ways(trial)) * model.period_ways(trial)
+        + total_ways(levels.entry_list()) * model.picture_ways(trial)
+      == model.all_ways(trial, done + 1)
+    invariant every index, frame in frames {
+      frame.on_time.value() == model.lasting_ways(trial, index + 1)
+        and frame.all_ways.value() == model.all_ways(trial, index + 1)
+    }
+
+    invariant every index, frame in frames {
+      stalled_ways(frames[..index + 1], model.period_ways(trial)) + frame.on_time.value()
+        == frame.all_ways.value()
+    }
+
     var first_delayed = Nat.zero()
-    levels = after_picture(levels, scene, buffer, edit first_delayed)
-    all_ways = all_ways.mul(as_nat(scene.total_weight()))
+    levels = after_picture(levels, trial, edit first_delayed)
+    all_ways = all_ways.mul(as_nat(trial.scene.total_weight()))
+    prove onward(levels.entry_list(), trial, 0, trial.card.ticks_per_frame)
+      == total_ways(levels.entry_list())
     frames.push(Frame { first_delayed, on_time: count_ways(levels), all_ways })
     if levels.is_empty() { break }
 
-    for _ in 0..card.ticks_per_frame {
-      levels = after_tick(levels, card)
-      all_ways = all_ways.mul(as_nat(card.after_writing.total_weight()))
-    }
+    wait_for_next_frame(edit levels, edit all_ways, trial)
   }
 
   frames
 }
 
+fn wait_for_next_frame(edit levels: Levels, edit all_ways: Nat, trial: Trial) {
+  spec growth = model.tick_ways(trial).power(trial.card.ticks_per_frame)
+  claim every frames in 1..=max_number {
+    onward(levels.entry_list(), trial, frames, 0)
+      == onward(old levels.entry_list(), trial, frames, trial.card.ticks_per_frame)
+  }
+
+  claim total_ways(levels.entry_list()) == total_ways(old levels.entry_list()) * growth
+  claim all_ways.value() == (old all_ways).value() * growth
+
+  ticks = trial.card.ticks_per_frame
+  for done in 0..ticks {
+    invariant every frames in 1..=max_number {
+      onward(levels.entry_list(), trial, frames, ticks - done)
+        == onward(old levels.entry_list(), trial, frames, ticks)
+    }
+
+    invariant total_ways(levels.entry_list())
+      == total_ways(old levels.entry_list()) * model.tick_ways(trial).power(done)
+    invariant all_ways.value() == (old all_ways).value() * model.tick_ways(trial).power(done)
+
+    levels = after_tick(levels, trial)
+    all_ways = all_ways.mul(as_nat(trial.card.after_writing.total_weight()))
+  }
+}
+
 // Takes a picture, and adds the ways in which it doesn't fit to `delayed`.
-fn after_picture(levels: Levels, scene: Scene, buffer: Amount, edit delayed: Nat) -> Levels {
+fn after_picture(levels: Levels, trial: Trial, edit delayed: Nat) -> Levels {
+  claim every frames in 0..=max_number {
+    onward(result.entry_list(), trial, frames, trial.card.ticks_per_frame)
+      == onward(levels.entry_list(), trial, frames + 1, 0)
+  }
+
+  claim total_ways(result.entry_list()) + delayed.value()
+    == (old delayed).value() + total_ways(levels.entry_list()) * model.picture_ways(trial)
+
   var next = Levels()
   for level, ways in levels {
-    for size in scene.sizes {
-      if level + size.amount <= buffer {
-        edit reached = next.get_or_insert(level + size.amount, Ways {})
-        add_product(edit reached.writing, ways.writing, size.weight)
-        add_product(edit reached.paused, ways.paused, size.weight)
-      } else {
-        add_product(edit delayed, ways.writing, size.weight)
-        add_product(edit delayed, ways.paused, size.weight)
-      }
+    invariant every frames in 0..=max_number {
+      onward(next.entry_list(), trial, frames, trial.card.ticks_per_frame)
+          + onward(_rest.entry_list(), trial, frames + 1, 0)
+        == onward(levels.entry_list(), trial, frames + 1, 0)
     }
+
+    invariant total_ways(next.entry_list())
+        + delayed.value()
+        + total_ways(_rest.entry_list()) * model.picture_ways(trial)
+      == (old delayed).value() + total_ways(levels.entry_list()) * model.picture_ways(trial)
+
+    add_picture(edit next, edit delayed, level, ways, trial)
   }
 
   next
 }
 
+// Tries each size of picture on top of one level.
+fn add_picture(edit next: Levels, edit delayed: Nat, level: Amount, ways: Ways, trial: Trial) {
+  claim every frames in 0..=max_number {
+    onward(next.entry_list(), trial, frames, trial.card.ticks_per_frame)
+      == onward(old next.entry_list(), trial, frames, trial.card.ticks_per_frame)
+        + ways.writing.value() * ways_from(trial, frames + 1, 0, level, false)
+        + ways.paused.value() * ways_from(trial, frames + 1, 0, level, true)
+  }
+
+  claim total_ways(next.entry_list()) + delayed.value()
+    == total_ways(old next.entry_list())
+      + (old delayed).value()
+      + (ways.writing.value() + ways.paused.value()) * model.picture_ways(trial)
+
+  for at, size in trial.scene.sizes {
+    invariant every frames in 0..=max_number {
+      onward(next.entry_list(), trial, frames, trial.card.ticks_per_frame)
+        == onward(old next.entry_list(), trial, frames, trial.card.ticks_per_frame)
+          + ways.writing.value() * fitting(trial, trial.scene.sizes[..at], frames, level, false)
+          + ways.paused.value() * fitting(trial, trial.scene.sizes[..at], frames, level, true)
+    }
+
+    invariant total_ways(next.entry_list()) + delayed.value()
+      == total_ways(old next.entry_list())
+        + (old delayed).value()
+        + (ways.writing.value() + ways.paused.value()) * trial.scene.sizes[..at].sum(
+          each => each.weight
+        )
+
+    if level + size.amount <= trial.buffer {
+      reach(edit next, level + size.amount, ways.writing, size.weight, ways.paused, size.weight)
+    } else {
+      add_product(edit delayed, ways.writing, size.weight)
+      add_product(edit delayed, ways.paused, size.weight)
+    }
+  }
+}
+
 // The card writes or waits for one tick, and may then change its state.
-fn after_tick(levels: Levels, card: Card) -> Levels {
+fn after_tick(levels: Levels, trial: Trial) -> Levels {
+  claim every frames in 1..=max_number {
+    every ticks in 0..=max_number {
+      onward(result.entry_list(), trial, frames, ticks)
+        == onward(levels.entry_list(), trial, frames, ticks + 1)
+    }
+  }
+
+  claim total_ways(result.entry_list()) == total_ways(levels.entry_list()) * model.tick_ways(trial)
+
+  card = trial.card
   var next = Levels()
   for level, ways in levels {
+    invariant every frames in 1..=max_number {
+      every ticks in 0..=max_number {
+        onward(next.entry_list(), trial, frames, ticks)
+            + onward(_rest.entry_list(), trial, frames, ticks + 1)
+          == onward(levels.entry_list(), trial, frames, ticks + 1)
+      }
+    }
+
+    invariant total_ways(next.entry_list())
+        + total_ways(_rest.entry_list()) * model.tick_ways(trial)
+      == total_ways(levels.entry_list()) * model.tick_ways(trial)
+
     spread(edit next, max(level - card.written_per_tick, 0), ways.writing, card.after_writing)
     spread(edit next, level, ways.paused, card.after_pausing)
   }
@@ -88,12 +223,54 @@ fn spread(edit levels: Levels, level: Amount, ways: Nat, odds: StateOdds) {
   // Without this, a card that never pauses would gather levels that can't be reached.
   if ways.is_zero() { return }
 
+  reach(edit levels, level, ways, odds.writing, ways, odds.paused)
+}
+
+// Adds a product to each of a level's two counts.
+fn reach(
+  edit levels: Levels,
+  level: Amount,
+  writing: Nat,
+  writing_weight: Weight,
+  paused: Nat,
+  paused_weight: Weight,
+) {
+  claim every trial: Trial {
+    every frames in 0..=max_number {
+      every ticks in 0..=max_number {
+        onward(levels.entry_list(), trial, frames, ticks)
+          == onward(old levels.entry_list(), trial, frames, ticks)
+            + writing.value() * writing_weight * ways_from(trial, frames, ticks, level, false)
+            + paused.value() * paused_weight * ways_from(trial, frames, ticks, level, true)
+      }
+    }
+  }
+
+  claim total_ways(levels.entry_list())
+    == total_ways(old levels.entry_list())
+      + writing.value() * writing_weight
+      + paused.value() * paused_weight
+
   edit reached = levels.get_or_insert(level, Ways {})
-  add_product(edit reached.writing, ways, odds.writing)
-  add_product(edit reached.paused, ways, odds.paused)
+  add_product(edit reached.writing, writing, writing_weight)
+  add_product(edit reached.paused, paused, paused_weight)
+
+  prove identical(
+    levels.entry_list(),
+    map_with_entry(old levels.entry_list(), level, levels[level]),
+  )
+  proof one_level_grows(
+    old levels.entry_list(),
+    level,
+    levels[level],
+    writing.value() * writing_weight,
+    paused.value() * paused_weight,
+  )
 }
 
 fn count_ways(levels: Levels) -> Nat {
+  claim result.value() == total_ways(levels.entry_list())
+
   var total = Nat.zero()
   for _, ways in levels {
     add_product(edit total, ways.writing, 1)

@@ -45,3 +45,6 @@ pub data Card {
 pub type Confidence = Fraction where not it.is_zero()
 
 pub data Camera { buffer: Amount, scenes: List<Scene>, cards: List<Card> }
+
+// One scene on one card, with a buffer of some size.
+pub data Trial { scene: Scene, card: Card, buffer: Amount }

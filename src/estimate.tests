@@ -1,4 +1,5 @@
 import ./burst
+import ./camera { Trial }
 import ./fraction { ratio, whole }
 import ./samples { SmallCard, SmallScene }
 
@@ -9,7 +10,7 @@ test "the estimate is close to the exact risk" (
   card: SmallCard,
   buffer: SmallBuffer,
 ) {
-  frames = burst.follow(scene.scene(), card.card(), buffer, 12)
+  frames = burst.follow(Trial { scene: scene.scene(), card: card.card(), buffer }, 12)
   lasting = frames[frames.size - 1].lasting_chance()
   exact = if lasting.is_zero() { 1.0 } else { allowed_risk(lasting) }
   expect (risk(scene.scene(), card.card(), buffer, 12) - exact).abs() <= exact * 1e-12

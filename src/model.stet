@@ -1,0 +1,49 @@
+// What the odds are, as a sum over every way that a burst can go. Only claims use this, and it
+// shares no code with the calculation.
+import ./camera { Trial }
+
+// The ways in which the next `frames` frames are all accepted, if the first is due in `ticks` ticks
+// and the buffer holds `level`. Each history counts as the product of its outcomes' weights.
+pub spec fn ways_from(trial: Trial, frames: Int, ticks: Int, level: Int, is_paused: Bool) -> Int {
+  decreases (frames, ticks)
+
+  card = trial.card
+  if frames <= 0 { return 1 }
+  if ticks > 0 {
+    odds = if is_paused { card.after_pausing } else { card.after_writing }
+    left = if is_paused { level } else { max(level - card.written_per_tick, 0) }
+    return odds.writing * ways_from(trial, frames, ticks - 1, left, false)
+      + odds.paused * ways_from(trial, frames, ticks - 1, left, true)
+  }
+
+  trial.scene.sizes.sum(size => if level + size.amount <= trial.buffer {
+    size.weight * ways_from(trial, frames - 1, card.ticks_per_frame, level + size.amount, is_paused)
+  } else {
+    0
+  })
+}
+
+// The ways in which the first `frames` frames of a burst are all accepted.
+pub spec fn lasting_ways(trial: Trial, frames: Int) -> Int {
+  first = trial.card.first_tick
+  first.writing * ways_from(trial, frames, 0, 0, false)
+    + first.paused * ways_from(trial, frames, 0, 0, true)
+}
+
+// All the ways that the first `frames` frames can go, for 1 frame or more.
+pub spec fn all_ways(trial: Trial, frames: Int) -> Int {
+  first = trial.card.first_tick
+  if frames <= 1 { return (first.writing + first.paused) * picture_ways(trial) }
+  all_ways(trial, frames - 1) * period_ways(trial)
+}
+
+pub spec fn picture_ways(trial: Trial) -> Int { trial.scene.sizes.sum(size => size.weight) }
+
+pub spec fn tick_ways(trial: Trial) -> Int {
+  trial.card.after_writing.writing + trial.card.after_writing.paused
+}
+
+// The ways to get from just after one picture to just after the next.
+pub spec fn period_ways(trial: Trial) -> Int {
+  tick_ways(trial).power(trial.card.ticks_per_frame) * picture_ways(trial)
+}

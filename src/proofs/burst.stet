@@ -1,0 +1,55 @@
+// The terms in which the steps of the calculation are described.
+part of burst
+
+type Entry = MapEntry<Amount, Ways>
+
+// The ways to get from any of these levels through `frames` more frames, the first of which is due
+// in `ticks` ticks. Each step of the calculation keeps this the same, for any number of frames.
+spec fn onward(entries: [Entry], trial: Trial, frames: Int, ticks: Int) -> Int {
+  entries.sum(entry => onward_from(entry, trial, frames, ticks))
+}
+
+spec fn onward_from(entry: Entry, trial: Trial, frames: Int, ticks: Int) -> Int {
+  entry.value.writing.value() * ways_from(trial, frames, ticks, entry.key, false)
+    + entry.value.paused.value() * ways_from(trial, frames, ticks, entry.key, true)
+}
+
+spec fn total_ways(entries: [Entry]) -> Int {
+  entries.sum(entry => entry.value.writing.value() + entry.value.paused.value())
+}
+
+// The ways onward from one state, if the picture that's due has one of `sizes`.
+spec fn fitting(
+  trial: Trial,
+  sizes: [camera.PictureSize],
+  frames: Int,
+  level: Int,
+  is_paused: Bool,
+) -> Int {
+  sizes.sum(size => if level + size.amount <= trial.buffer {
+    size.weight
+      * ways_from(trial, frames, trial.card.ticks_per_frame, level + size.amount, is_paused)
+  } else {
+    0
+  })
+}
+
+proof fn one_level_grows(entries: [Entry], level: Amount, after: Ways, writing: Int, paused: Int) {
+  spec before = map_get(entries, level)
+
+  require after.writing.value() == writing + (before?.writing.value() else 0)
+  require after.paused.value() == paused + (before?.paused.value() else 0)
+
+  claim every trial: Trial {
+    every frames in 0..=max_number {
+      every ticks in 0..=max_number {
+        onward(map_with_entry(entries, level, after), trial, frames, ticks)
+          == onward(entries, trial, frames, ticks)
+            + writing * ways_from(trial, frames, ticks, level, false)
+            + paused * ways_from(trial, frames, ticks, level, true)
+      }
+    }
+  } by {
+    map_sum_with(entries, level, after, entry => onward_from(entry, trial, frames, ticks))
+  }
+}
