@@ -1,6 +1,6 @@
 // What the odds are, as a sum over every way that a burst can go. Only claims use this, and it
 // shares no code with the calculation.
-import ./camera { Trial }
+import ./camera { Amount, Camera, Confidence, Trial }
 
 // The ways in which the next `frames` frames are all accepted, if the first is due in `ticks` ticks
 // and the buffer holds `level`. Each history counts as the product of its outcomes' weights.
@@ -46,4 +46,22 @@ pub spec fn tick_ways(trial: Trial) -> Int {
 // The ways to get from just after one picture to just after the next.
 pub spec fn period_ways(trial: Trial) -> Int {
   tick_ways(trial).power(trial.card.ticks_per_frame) * picture_ways(trial)
+}
+
+// Whether the chance that the first `frames` frames are all accepted is at least the confidence.
+pub spec fn meets(trial: Trial, frames: Int, confidence: Confidence) -> Bool {
+  lasting_ways(trial, frames) * confidence.denominator.value()
+    >= confidence.numerator.value() * all_ways(trial, frames)
+}
+
+// Whether that holds for every scene on every card, if the camera is given this buffer.
+pub spec fn can_advertise(
+  camera: Camera,
+  buffer: Amount,
+  frames: Int,
+  confidence: Confidence,
+) -> Bool {
+  every scene in camera.scenes {
+    every card in camera.cards { meets(Trial { scene, card, buffer }, frames, confidence) }
+  }
 }

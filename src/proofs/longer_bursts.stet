@@ -1,0 +1,112 @@
+// Shows that a longer burst is never likelier to last.
+import ../camera { Confidence, PictureSize, Trial }
+import ../model { all_ways, lasting_ways, meets, period_ways, picture_ways, tick_ways, ways_from }
+
+pub proof fn longer_fails_too(trial: Trial, frames: Int, longer: Int, confidence: Confidence) {
+  require 1 <= frames <= longer, not meets(trial, frames, confidence)
+  claim not meets(trial, longer, confidence)
+  decreases longer
+
+  if longer > frames {
+    longer_fails_too(trial, frames, longer - 1, confidence)
+    one_more_frame(trial, longer - 1, 0, 0, false)
+    one_more_frame(trial, longer - 1, 0, 0, true)
+    prove lasting_ways(trial, longer) <= lasting_ways(trial, longer - 1) * period_ways(trial)
+    period_is_positive(trial)
+    still_below(
+      lasting_ways(trial, longer - 1),
+      all_ways(trial, longer - 1),
+      lasting_ways(trial, longer),
+      period_ways(trial),
+      confidence.numerator.value(),
+      confidence.denominator.value(),
+    )
+  }
+}
+
+proof fn still_below(
+  lasting: Int,
+  all: Int,
+  next: Int,
+  growth: Int,
+  numerator: Int,
+  denominator: Int,
+) {
+  require growth > 0,
+    denominator >= 0,
+    next <= lasting * growth,
+    lasting * denominator < numerator * all
+  claim next * denominator < numerator * (all * growth)
+}
+
+proof fn period_is_positive(trial: Trial) { claim period_ways(trial) > 0 }
+
+proof fn one_more_frame(trial: Trial, frames: Int, ticks: Int, level: Int, is_paused: Bool) {
+  require frames >= 1, ticks >= 0
+  claim ways_from(trial, frames + 1, ticks, level, is_paused)
+    <= ways_from(trial, frames, ticks, level, is_paused) * period_ways(trial)
+  decreases (frames, ticks)
+
+  if ticks > 0 {
+    left = if is_paused { level } else { max(level - trial.card.written_per_tick, 0) }
+    one_more_frame(trial, frames, ticks - 1, left, false)
+    one_more_frame(trial, frames, ticks - 1, left, true)
+  } else {
+    wait = trial.card.ticks_per_frame
+    prove every size in trial.scene.sizes {
+      ways_from(trial, frames, wait, level + size.amount, is_paused)
+        <= ways_from(trial, frames - 1, wait, level + size.amount, is_paused) * period_ways(trial)
+    } by {
+      if frames > 1 {
+        one_more_frame(trial, frames - 1, wait, level + size.amount, is_paused)
+      } else {
+        one_frame(trial, wait, level + size.amount, is_paused)
+      }
+    }
+
+    sum_le(
+      trial.scene.sizes,
+      size => ways_with(size, trial, frames, level, is_paused),
+      size => period_ways(trial) * ways_with(size, trial, frames - 1, level, is_paused),
+    )
+    sum_scaled(
+      trial.scene.sizes,
+      period_ways(trial),
+      size => ways_with(size, trial, frames - 1, level, is_paused),
+      size => period_ways(trial) * ways_with(size, trial, frames - 1, level, is_paused),
+    )
+    by_size(trial, frames, level, is_paused)
+    by_size(trial, frames - 1, level, is_paused)
+  }
+}
+
+// The ways through a picture of this size, and `frames` more.
+pub spec fn ways_with(
+  size: PictureSize,
+  trial: Trial,
+  frames: Int,
+  level: Int,
+  is_paused: Bool,
+) -> Int {
+  if level + size.amount > trial.buffer { return 0 }
+  size.weight * ways_from(trial, frames, trial.card.ticks_per_frame, level + size.amount, is_paused)
+}
+
+pub proof fn by_size(trial: Trial, frames: Int, level: Int, is_paused: Bool) {
+  require frames >= 0
+  claim ways_from(trial, frames + 1, 0, level, is_paused)
+    == trial.scene.sizes.sum(size => ways_with(size, trial, frames, level, is_paused))
+}
+
+proof fn one_frame(trial: Trial, ticks: Int, level: Int, is_paused: Bool) {
+  require ticks >= 0
+  claim ways_from(trial, 1, ticks, level, is_paused)
+    <= tick_ways(trial).power(ticks) * picture_ways(trial)
+  decreases ticks
+
+  if ticks > 0 {
+    left = if is_paused { level } else { max(level - trial.card.written_per_tick, 0) }
+    one_frame(trial, ticks - 1, left, false)
+    one_frame(trial, ticks - 1, left, true)
+  }
+}
