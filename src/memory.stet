@@ -1,18 +1,55 @@
 // Finds how much larger the buffer has to be for a target count.
 import parallel
 import ./advertised
-import ./camera { Camera, Confidence, Count, max_number }
+import ./camera { Amount, Camera, Confidence, Count, max_number }
 import ./estimate
+import ./model { can_advertise }
+import ./proofs/larger_buffers
 import ./search
 
 // Returns the fewest steps of memory to add so that `target` frames can be advertised, or none if
 // no buffer that an Amount can hold is enough.
 pub fn extra_steps(camera: Camera, step: Count, target: Count, confidence: Confidence) -> Int? {
+  spec most_steps = (max_number - camera.buffer) / step
+  claim if result is some(steps) {
+    0 <= steps <= most_steps
+      and can_advertise(camera, camera.buffer + steps * step, target, confidence)
+  }
+
+  claim every fewer in 0..(result else most_steps + 1) {
+    not can_advertise(camera, camera.buffer + fewer * step, target, confidence)
+  }
+
   most = (max_number - camera.buffer) / step
-  search.least_passing(guess_steps(camera, step, target, confidence, most), most, steps => {
-    larger = Camera { ..camera, buffer: camera.buffer + steps * step }
-    advertised.rate(larger, target, confidence).count == target
-  })
+  guess = guess_steps(camera, step, target, confidence, most)
+  least = search.least_passing(
+    guess,
+    most,
+    steps => is_enough(camera, camera.buffer + steps * step, target, confidence),
+  )
+
+  spec failing = (least else most + 1) - 1
+  prove failing == -1
+    or not can_advertise(camera, camera.buffer + failing * step, target, confidence)
+  prove every fewer in 0..=failing {
+    not can_advertise(camera, camera.buffer + fewer * step, target, confidence)
+  } by {
+    larger_buffers.smaller_fails_too(
+      camera,
+      camera.buffer + failing * step,
+      camera.buffer + fewer * step,
+      target,
+      confidence,
+    )
+  }
+
+  least
+}
+
+fn is_enough(camera: Camera, buffer: Amount, target: Count, confidence: Confidence) -> Bool {
+  claim result == can_advertise(camera, buffer, target, confidence)
+
+  advertised.rate(Camera { ..camera, buffer }, target, confidence).count == target
 }
 
 fn guess_steps(

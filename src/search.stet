@@ -2,9 +2,19 @@
 // passes do too. It works outward from `guess`, so a right guess costs at most two tries.
 pub fn least_passing(guess: Int, most: Int, passes: pure fn(Int) -> Bool) -> Int? {
   require 0 <= guess <= most <= 1 << 60
+  claim if result is some(least) {
+    0 <= least <= most and passes(least) and (least == 0 or not passes(least - 1))
+  } else {
+    not passes(most)
+  }
 
   var failing = -1, passing = most + 1, next = guess, stride = 1
   while passing - failing > 1 {
+    invariant -1 <= failing < passing <= most + 1
+    invariant passing - failing == 1 or failing < next < passing
+    invariant failing == -1 or not passes(failing)
+    invariant passing == most + 1 or passes(passing)
+
     if passes(next) {
       passing = next
       next -= stride
