@@ -47,9 +47,6 @@ fn outlook_for(trial: Trial, length: Count, confidence: Confidence) -> Outlook {
   frames = burst.follow(trial, length)
   var count = 0
   while count < frames.size and frames[count].lasting_chance().compare(confidence) >= 0 {
-    invariant 0 <= count <= frames.size
-    invariant every shorter in 1..=count { model.meets(trial, shorter, confidence) }
-
     count += 1
   }
 

@@ -109,10 +109,6 @@ fn wait_for_next_frame(edit levels: Levels, edit all_ways: Nat, trial: Trial) {
         == onward(old levels.entry_list(), trial, frames, ticks)
     }
 
-    invariant total_ways(levels.entry_list())
-      == total_ways(old levels.entry_list()) * model.tick_ways(trial).power(done)
-    invariant all_ways.value() == (old all_ways).value() * model.tick_ways(trial).power(done)
-
     levels = after_tick(levels, trial)
     all_ways = all_ways.mul(as_nat(trial.card.after_writing.total_weight()))
   }

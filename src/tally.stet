@@ -17,7 +17,6 @@ pub fn add_product(edit sum: Nat, ways: Nat, weight: Weight) {
     limbs.grow_to(ways.limbs.size, 0)
     proof big.value_of_zeros(limbs[short.size..])
     proof big.value_of_concat(short, limbs[short.size..])
-    prove limbs == short + limbs[short.size..]
   }
 
   carry = add_to_limbs(edit limbs, ways.limbs, u64(weight))

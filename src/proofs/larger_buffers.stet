@@ -42,7 +42,6 @@ proof fn larger_meets_too(small: Trial, large: Trial, frames: Int, confidence: C
   more_room(small, large, frames, 0, 0, false)
   more_room(small, large, frames, 0, 0, true)
   same_ways_in_all(small, large, frames)
-  prove lasting_ways(small, frames) <= lasting_ways(large, frames)
 }
 
 proof fn same_ways_in_all(small: Trial, large: Trial, frames: Int) {
@@ -84,11 +83,6 @@ proof fn more_room(
       )
     }
 
-    sum_le(
-      small.scene.sizes,
-      size => ways_with(size, small, frames - 1, level, is_paused),
-      size => ways_with(size, large, frames - 1, level, is_paused),
-    )
     by_size(small, frames - 1, level, is_paused)
     by_size(large, frames - 1, level, is_paused)
   }

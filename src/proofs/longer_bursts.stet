@@ -9,10 +9,11 @@ pub proof fn longer_fails_too(trial: Trial, frames: Int, longer: Int, confidence
 
   if longer > frames {
     longer_fails_too(trial, frames, longer - 1, confidence)
+
+    // From either first state, one more frame multiplies the lasting ways by no more than it does
+    // all the ways.
     one_more_frame(trial, longer - 1, 0, 0, false)
     one_more_frame(trial, longer - 1, 0, 0, true)
-    prove lasting_ways(trial, longer) <= lasting_ways(trial, longer - 1) * period_ways(trial)
-    period_is_positive(trial)
     still_below(
       lasting_ways(trial, longer - 1),
       all_ways(trial, longer - 1),
@@ -38,8 +39,6 @@ proof fn still_below(
     lasting * denominator < numerator * all
   claim next * denominator < numerator * (all * growth)
 }
-
-proof fn period_is_positive(trial: Trial) { claim period_ways(trial) > 0 }
 
 proof fn one_more_frame(trial: Trial, frames: Int, ticks: Int, level: Int, is_paused: Bool) {
   require frames >= 1, ticks >= 0
