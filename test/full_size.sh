@@ -1,0 +1,26 @@
+#!/bin/sh
+# Runs cameras of a realistic size, and some extreme ones, through the built program.
+set -eu
+
+examples=$(dirname "$0")/../examples
+
+expect_line() {
+  grep -qxF -- "$1" out || { echo "expected '$1', but the report ends: $(tail -n 2 out)"; exit 1; }
+}
+
+"$PROGRAM" "$examples/sports.camera" > out
+expect_line 'Advertised count at 99% confidence: 34 frames'
+expect_line 'Extra memory to advertise 100 frames: 1679 MB, for a buffer of 2679 MB'
+
+# Certainty needs room for 100 of the largest pictures, with a card that never gets to write.
+sed 's/^confidence .*/confidence 100%/' "$examples/sports.camera" | "$PROGRAM" - > out
+expect_line 'Advertised count at 100% confidence: 25 frames'
+expect_line 'Extra memory to advertise 100 frames: 3000 MB, for a buffer of 4000 MB'
+
+# A long burst, whose fractions have thousands of digits.
+sed 's/^burst .*/burst 5000/' "$examples/pocket.camera" | "$PROGRAM" - > out
+expect_line 'Advertised count at 90% confidence: 3 frames'
+
+# A buffer costs nothing for the room that's never used.
+sed 's/^buffer .*/buffer 1000000000 GB/' "$examples/pocket.camera" | "$PROGRAM" - > out
+expect_line 'Extra memory to advertise 4 frames: none'
