@@ -22,3 +22,13 @@ SPEC.md is a brief. These choices change the numbers, so the owner should confir
 7. A mistake in my description is refused and pointed out, never guessed at.
 
 ## Other rules
+- A chance that equals the confidence meets it. A confidence of 100% is allowed, and 0% isn't.
+- The advertised count may be 0. It's never more than `burst`, and the report says when it's all of it.
+- Each scene is paired with each card, and lasts for the whole burst.
+- Frames that can't stall share a row. Without `--exact`, so do neighbors that are each below 0.0001%.
+  A row always ends at the pair's own count, and a table ends once a stall is certain.
+- A size may have a chance of 0%, and a card a speed of 0. Every other number has to be more than 0.
+- Two scenes or two cards can't share a name, and only `size` may be repeated.
+- The camera's own lines may come anywhere. Only a description's first mistake is reported.
+- A description is refused if a count, an amount in the unit that divides all the amounts, or the
+  common denominator of a scene's or a card's chances is above 2^60.
