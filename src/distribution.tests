@@ -18,19 +18,39 @@ test "each frame that can stall has a row and a bar" {
   ]
 }
 
-test "chances too small to show are added up, but not across the pair's count" {
+// One picture in `pictures` is too large for the buffer, and nothing else can delay a frame.
+fn rare_camera(pictures: Int) -> Camera {
   sizes: List<PictureSize> = [
-    PictureSize { amount: 1, weight: 1_999_999 },
+    PictureSize { amount: 1, weight: pictures - 1 },
     PictureSize { amount: 2, weight: 1 },
   ]
 
-  camera = Camera { buffer: 1, scenes: [Scene { name: "rare", sizes }], cards: [steady_card(1)] }
-  expect table_for(camera, 11, ratio(999_999, 1_000_000), :percentages) == [
+  Camera { buffer: 1, scenes: [Scene { name: "rare", sizes }], cards: [steady_card(1)] }
+}
+
+test "chances too small to show are added up, but not across the pair's count" {
+  expect table_for(rare_camera(2_000_000), 11, ratio(999_999, 1_000_000), :percentages) == [
     "Frame  First delayed  None delayed yet",
     "  1-2       <0.0001%         >99.9999%",
     " 3-11        0.0005%          99.9994%  ##############################",
     " none       99.9994%",
   ]
+}
+
+test "a chance of exactly 0.0001% has a row of its own" {
+  expect table_for(rare_camera(1_000_000), 4, ratio(1, 2), :percentages) == [
+    "Frame  First delayed  None delayed yet",
+    "    1        0.0001%          99.9999%  ###############",
+    "  2-4        0.0003%          99.9996%  ##############################",
+    " none       99.9996%",
+  ]
+}
+
+test "a stall is shown however unlikely it is" {
+  camera = rare_camera(1 << 60)
+  expect table_for(camera, 2, whole(1), :percentages)[1..]
+    == ["  1-2       <0.0001%         >99.9999%", " none      >99.9999%"]
+  expect table_for(camera, 2, whole(1), :fractions)[1].starts_with("    1  1/{1 << 60} ")
 }
 
 type SmallBuffer = u8 where it <= 12

@@ -1,19 +1,26 @@
 #!/usr/bin/env python3
-"""Compares $PROGRAM with a plain calculation in megabytes and seconds, on random small cameras.
+"""Compares $PROGRAM with a plain calculation in megabytes and seconds, on random cameras.
 
-The proofs start from whole ticks and end at exact numbers. This covers the way there from a
-description, and the way back to a report.
+It goes all the way from a description's text to every word of the report, so it covers the reading
+and the layout, which the proofs leave out.
 """
 import math
 import os
 import random
 import subprocess
 from collections import Counter
+from decimal import Decimal
 from fractions import Fraction
 from types import SimpleNamespace
 
+MILLIONTH = Fraction(1, 10**6)
 
-def random_camera(rng):
+# How often the reports had each of the cases that few cameras reach.
+seen = Counter()
+
+
+def short_camera(rng):
+    """Returns a camera with a short burst, and numbers that aren't round."""
     rate, ticks = Fraction(rng.choice(["10", "12.5", "29.97"])), rng.randint(1, 3)
     tick = 1 / (rate * ticks)
     burst = rng.randint(1, 6)
@@ -39,6 +46,37 @@ def random_camera(rng):
     )
 
 
+def rare_camera(rng):
+    """Returns a camera with a long burst, whose stalls come from rare sizes and rare pauses."""
+    ticks, burst = rng.randint(1, 2), rng.randint(7, 40)
+    tick = Fraction(1, 10 * ticks)
+
+    def rare():  # These lie on both sides of 0.0001%, and on it.
+        return Fraction(rng.choice([1, 1, 3, 7]), 10 ** rng.choice([2, 4, 6, 6, 7, 7, 9]))
+
+    def scene():
+        usual, unusual = rng.choice([((1, 3), (4, 14))] * 4 + [((4, 9), (1, 2))])
+        sizes = [(Fraction(rng.randint(*unusual)), rare()) for _ in range(rng.randint(0, 2))]
+        sizes.append((Fraction(rng.randint(*usual)), 1 - sum(chance for _, chance in sizes)))
+        rng.shuffle(sizes)
+        return sizes
+
+    def card():
+        return SimpleNamespace(
+            speed=rng.randint(1, 5) * 10,
+            spells=rng.choice([[tick / rare(), tick * rng.randint(1, 6)]] * 3 + [None]),
+            start=rng.choice(["writing", "either", None]),
+        )
+
+    return SimpleNamespace(
+        buffer=Fraction(rng.randint(4, 16)), rate=Fraction(10), ticks=ticks, tick=tick, burst=burst,
+        confidence=1 - rng.choice([0, rare(), rare(), 5 * rare()]),
+        target=rng.randint(1, min(burst, 12)), step=Fraction(rng.choice([1, 4])),
+        scenes=[scene() for _ in range(rng.randint(1, 2))],
+        cards=[card() for _ in range(rng.randint(1, 2))],
+    )
+
+
 def describe(camera):
     lines = [
         f"buffer {camera.buffer * 1000} kB", f"frame-rate {camera.rate} fps",
@@ -51,7 +89,7 @@ def describe(camera):
         lines += [f"card c{index}", f"speed {card.speed} MB/s"]
         if card.spells:
             lines += [f"writes-for {card.spells[0]} s", f"pauses-for {card.spells[1] * 1000} ms"]
-            lines += [f"starts {card.start}"]
+            lines += [f"starts {card.start}"] if card.start else []
     return "\n".join(lines)
 
 
@@ -59,7 +97,7 @@ def stalls(camera, scene, card, buffer):
     """Returns the chance that each frame is the first delayed one."""
     paused, changes = 0, [0, 0]
     if card.spells:
-        paused = {"writing": 0, "paused": 1, "either": card.spells[1] / sum(card.spells)}[card.start]
+        paused = {"writing": 0, "paused": 1}.get(card.start, card.spells[1] / sum(card.spells))
         changes = [camera.tick / spell for spell in card.spells]
 
     states, result = {(0, False): 1 - paused, (0, True): paused}, []
@@ -93,58 +131,132 @@ def count(camera, pairs):
     )
 
 
-def check_chance(text, chance, rounding):
-    if "%" not in text or chance in (0, 1):
-        assert text in (str(chance), f"{chance * 100}%"), (text, chance)
-    elif chance * 10**6 < 1:
-        assert text == "<0.0001%", (text, chance)
-    elif chance * 10**6 > 999_999:
-        assert text == ">99.9999%", (text, chance)
-    else:
-        assert Fraction(text[:-1]) * 10**4 == rounding(chance * 10**6), (text, chance)
+def chance_text(chance, rounding, exact):
+    if exact:
+        return str(chance)
+    if chance in (0, 1):
+        return f"{chance * 100}%"
+    side = "a stall" if rounding is math.ceil else "lasting"
+    if chance < MILLIONTH:
+        seen[f"{side} is nearly impossible"] += 1
+        return "<0.0001%"
+    if chance > 1 - MILLIONTH:
+        seen[f"{side} is nearly certain"] += 1
+        return ">99.9999%"
+    return f"{Decimal(rounding(chance / MILLIONTH)) / 10**4:.4f}%"
 
 
-def check_table(table, pair):
-    *rows, finished = [line.split() for line in table.splitlines()[2:]]
-    done = 0
-    for frames, stall, lasting, *_ in rows:
-        first, last = int(frames.split("-")[0]), int(frames.split("-")[-1])
-        assert first == done + 1
-        check_chance(stall, sum(pair[done:last]), math.ceil)
-        check_chance(lasting, 1 - sum(pair[:last]), math.floor)
-        done = last
-    assert done == len(pair) or sum(pair[:done]) == 1
-    check_chance(finished[1], 1 - sum(pair), math.floor)
+def decimal_text(number):
+    return f"{(Decimal(number.numerator) / number.denominator).normalize():f}"
 
 
-def check(camera, options):
-    command = [os.environ["PROGRAM"], *options, "-"]
-    report = subprocess.check_output(command, input=describe(camera), text=True)
-    _, *tables, summary, answers = report.split("\n\n")
+def frames_text(frames):
+    return "1 frame" if frames == 1 else f"{frames} frames"
+
+
+def row_ranges(pair, own_count, exact):
+    """Returns each row's first and last frame, by the rules in NOTES.md."""
+    def kind(frame):
+        chance = pair[frame - 1]
+        return "none" if chance == 0 else "tiny" if chance < MILLIONTH and not exact else frame
+
+    rows = [[1, 1]]
+    for frame in range(2, len(pair) + 1):
+        if sum(pair[:frame - 1]) == 1:
+            seen["a table ends early"] += 1
+            break
+        if kind(frame) != kind(frame - 1):
+            rows.append([frame, frame])
+        elif frame - 1 == own_count:
+            seen["the count parts tiny chances"] += kind(frame) == "tiny"
+            rows.append([frame, frame])
+        else:
+            rows[-1][1] = frame
+    return rows
+
+
+def table_lines(pair, own_count, exact):
+    rows = row_ranges(pair, own_count, exact)
+    tallest = max(sum(pair[first - 1:last]) // MILLIONTH for first, last in rows)
+    lines = ["Frame First delayed None delayed yet"]
+    for first, last in rows:
+        stall = sum(pair[first - 1:last])
+        if first < last and stall > 0:
+            seen["tiny chances " + ("stay tiny" if stall < MILLIONTH else "add up to show")] += 1
+        lines.append(" ".join([
+            str(first) if first == last else f"{first}-{last}",
+            chance_text(stall, math.ceil, exact),
+            chance_text(1 - sum(pair[:last]), math.floor, exact),
+            "" if exact or tallest == 0 else "#" * (stall // MILLIONTH * 30 // tallest),
+        ]))
+    return lines + [f"none {chance_text(1 - sum(pair), math.floor, exact)}"]
+
+
+def report_lines(camera, pairs, extra, exact):
+    lines = [
+        f"Bursts of {frames_text(camera.burst)} at {decimal_text(camera.rate)} fps, "
+        f"with a buffer of {decimal_text(camera.buffer)} MB"
+    ]
+    summary = [f"Scene Card Count Reaches {camera.target}"]
+    for index, pair in enumerate(pairs):
+        scene, card = divmod(index, len(camera.cards))
+        own_count = count(camera, [pair])
+        lines += ["", f"Scene s{scene}, card c{card}", *table_lines(pair, own_count, exact)]
+        reaches = chance_text(1 - sum(pair[:camera.target]), math.floor, exact)
+        summary.append(f"s{scene} c{card} {own_count} {reaches}")
+
+    advertised = count(camera, pairs)
+    memory = f"{decimal_text(extra)} MB, for a buffer of {decimal_text(camera.buffer + extra)} MB"
+    return lines + [
+        "", *summary, "",
+        f"Advertised count at {decimal_text(camera.confidence * 100)}% confidence: "
+        + frames_text(advertised) + (", which is the whole burst" * (advertised == camera.burst)),
+        f"Extra memory to advertise {frames_text(camera.target)}: {memory if extra else 'none'}",
+    ]
+
+
+def checked_extra_memory(camera, line):
+    """Returns the extra memory that the line gives, once it's seen to be the least that will do."""
+    answer = line.split(": ")[1].split()[0]
+    extra = Fraction(0 if answer == "none" else answer)
+    shorter = SimpleNamespace(**{**vars(camera), "burst": camera.target})
+
+    def is_enough(more):
+        return count(shorter, all_stalls(shorter, camera.buffer + more)) == camera.target
+
+    assert extra >= 0 and extra % camera.step == 0 and is_enough(extra)
+    assert extra == 0 or not is_enough(extra - camera.step)
+    return extra
+
+
+def check(camera):
     pairs = all_stalls(camera, camera.buffer)
-    names = [(f"s{s}", f"c{c}") for s in range(len(camera.scenes)) for c in range(len(camera.cards))]
-    rows = [line.split() for line in summary.splitlines()[1:]]
-    assert len(tables) == len(rows) == len(pairs)
-    for (scene, card), pair, table, row in zip(names, pairs, tables, rows):
-        assert table.startswith(f"Scene {scene}, card {card}\n")
-        check_table(table, pair)
-        assert row[:3] == [scene, card, str(count(camera, [pair]))]
-        check_chance(row[3], 1 - sum(pair[:camera.target]), math.floor)
-
-    advertised, memory = [line.split(": ")[1].split() for line in answers.splitlines()]
-    assert int(advertised[0]) == count(camera, pairs)
-    extra = 0 if memory == ["none"] else Fraction(memory[0])
-    assert extra % camera.step == 0
-    assert count(camera, all_stalls(camera, camera.buffer + extra)) >= camera.target
-    if extra > 0:
-        assert Fraction(memory[-2]) == camera.buffer + extra
-        assert count(camera, all_stalls(camera, camera.buffer + extra - camera.step)) < camera.target
+    extra = None
+    for options in [], ["--exact"]:
+        command = [os.environ["PROGRAM"], *options, "-"]
+        lines = subprocess.check_output(command, input=describe(camera), text=True).splitlines()
+        if extra is None:
+            extra = checked_extra_memory(camera, lines[-1])
+        expected = report_lines(camera, pairs, extra, exact=bool(options))
+        assert len(lines) == len(expected), (lines, expected)
+        for line, wanted in zip(lines, expected):
+            assert line.split() == wanted.split(), (line, wanted)
 
 
-for seed in range(200):
-    camera = random_camera(random.Random(seed))
-    try:
-        check(camera, ["--exact"] if seed % 2 else [])
-    except Exception:
-        print(f"The report is wrong for this camera:\n{describe(camera)}")
-        raise
+for make_camera, cameras in (short_camera, 200), (rare_camera, 120):
+    for seed in range(cameras):
+        camera = make_camera(random.Random(seed))
+        try:
+            check(camera)
+        except Exception:
+            print(f"The report is wrong for this camera:\n{describe(camera)}")
+            raise
+
+# A change to the cameras mustn't leave any of these untried.
+for case in [
+    "tiny chances stay tiny", "tiny chances add up to show", "the count parts tiny chances",
+    "a table ends early",
+    "a stall is nearly impossible", "a stall is nearly certain",
+    "lasting is nearly impossible", "lasting is nearly certain",
+]:
+    assert seen[case] >= 3, (case, seen)
