@@ -5,8 +5,23 @@ import big { Nat }
 // compare values, and not `==`.
 pub data Fraction { numerator: Nat, denominator: Nat } where not denominator.is_zero()
 
+// The numerator and the denominator, for claims.
+pub spec fn Fraction.top(self) -> Int { @numerator.value() }
+
+pub spec fn Fraction.bottom(self) -> Int {
+  claim result > 0
+
+  @denominator.value()
+}
+
+// Whether its value is `top` / `bottom`.
+pub spec fn Fraction.equals(self, top: Int, bottom: Int) -> Bool {
+  bottom > 0 and @top() * bottom == top * @bottom()
+}
+
 pub fn ratio(numerator: u64, denominator: u64) -> Fraction {
   require denominator > 0
+  claim result.top() == numerator and result.bottom() == denominator
 
   Fraction { numerator: Nat.from_u64(numerator), denominator: Nat.from_u64(denominator) }
 }
@@ -33,14 +48,15 @@ pub fn Fraction.is_zero(self) -> Bool { @numerator.is_zero() }
 
 // Returns -1, 0 or 1, as this is less than, equal to or more than `other`.
 pub fn Fraction.compare(self, other: Fraction) -> Int {
-  claim (result < 0)
-    == (@numerator.value() * other.denominator.value()
-      < other.numerator.value() * @denominator.value())
+  spec difference = @top() * other.bottom() - other.top() * @bottom()
+  claim result == if difference < 0 { -1 } else if difference == 0 { 0 } else { 1 }
 
   @numerator.mul(other.denominator).compare(other.numerator.mul(@denominator))
 }
 
 pub fn Fraction.add(self, other: Fraction) -> Fraction {
+  claim result.equals(@top() * other.bottom() + other.top() * @bottom(), @bottom() * other.bottom())
+
   Fraction {
     numerator: @numerator.mul(other.denominator).add(other.numerator.mul(@denominator)),
     denominator: @denominator.mul(other.denominator),
@@ -48,6 +64,8 @@ pub fn Fraction.add(self, other: Fraction) -> Fraction {
 }
 
 pub fn Fraction.mul(self, other: Fraction) -> Fraction {
+  claim result.equals(@top() * other.top(), @bottom() * other.bottom())
+
   Fraction {
     numerator: @numerator.mul(other.numerator),
     denominator: @denominator.mul(other.denominator),
@@ -56,12 +74,15 @@ pub fn Fraction.mul(self, other: Fraction) -> Fraction {
 
 pub fn Fraction.div(self, divisor: Fraction) -> Fraction {
   require not divisor.is_zero()
+  claim result.equals(@top() * divisor.bottom(), @bottom() * divisor.top())
 
   @mul(Fraction { numerator: divisor.denominator, denominator: divisor.numerator })
 }
 
 // Returns the same value in lowest terms.
 pub fn Fraction.reduced(self) -> Fraction {
+  claim result.equals(@top(), @bottom())
+
   common = @numerator.gcd(@denominator)
   Fraction {
     numerator: divide_exactly(@numerator, common),
@@ -71,6 +92,8 @@ pub fn Fraction.reduced(self) -> Fraction {
 
 // Returns the least number that makes each of these fractions whole when multiplied by it.
 pub fn common_denominator(fractions: [Fraction]) -> Nat {
+  claim result.value() > 0
+
   var common = Nat.from_u64(1)
   for fraction in fractions {
     denominator = fraction.reduced().denominator
@@ -82,10 +105,15 @@ pub fn common_denominator(fractions: [Fraction]) -> Nat {
 
 // Returns the numerator that this has over `denominator`, which comes from `common_denominator`.
 pub fn Fraction.numerator_over(self, denominator: Nat) -> Nat {
+  claim result.value() * @bottom() == @top() * denominator.value()
+
   divide_exactly(@numerator.mul(denominator), @denominator)
 }
 
+// The library's `gcd` isn't proved, so this checks on every call that nothing is left over.
 fn divide_exactly(dividend: Nat, divisor: Nat) -> Nat {
+  claim divisor.value() > 0 and result.value() * divisor.value() == dividend.value()
+
   division = dividend.div_rem(divisor) else panic("the divisor isn't zero")
   if not division.remainder.is_zero() { panic("the divisor is a factor of the dividend") }
   division.quotient
