@@ -1,7 +1,8 @@
 // Finds the burst length that a company can print.
 import parallel
 import ./burst { Frame }
-import ./camera { Camera, Confidence, Count, Trial }
+import ./camera { Camera, Confidence, Count, Trial, max_number }
+import ./fraction { Fraction, whole }
 import ./model
 import ./proofs/longer_bursts
 
@@ -11,12 +12,42 @@ pub data Outlook { frames: List<Frame>, count: Int }
 // `outlooks[s][c]` is for scene s on card c, and `count` holds for all of them.
 pub data Rating { outlooks: List<List<Outlook>>, count: Int }
 
-pub fn rate(camera: Camera, length: Count, confidence: Confidence) -> Rating {
-  // Every count up to the advertised one meets the confidence, and no larger one does.
-  claim 0 <= result.count <= length
-  claim every frames in 1..=length {
-    model.can_advertise(camera, camera.buffer, frames, confidence) == (frames <= result.count)
+// Whether it has this trial's odds, and the largest count that they support.
+pub spec fn Outlook.is_for(self, trial: Trial, length: Int, confidence: Confidence) -> Bool {
+  burst.cover_burst(@frames, length)
+    and burst.are_odds_of(@frames, trial)
+    and is_count_for(trial, length, confidence, @count)
+}
+
+// Whether each scene on each card has its own outlook, in its own place.
+pub spec fn Rating.has_outlooks_for(
+  self,
+  camera: Camera,
+  length: Int,
+  confidence: Confidence,
+) -> Bool {
+  @outlooks.size == camera.scenes.size and every s, scene in camera.scenes {
+    @outlooks[s].size == camera.cards.size and every c, card in camera.cards {
+      @outlooks[s][c].is_for(Trial { scene, card, buffer: camera.buffer }, length, confidence)
+    }
   }
+}
+
+// Whether every count up to the advertised one meets the confidence, and no larger one does.
+pub spec fn Rating.has_count_for(
+  self,
+  camera: Camera,
+  length: Int,
+  confidence: Confidence,
+) -> Bool {
+  0 <= @count <= length and every frames in 1..=length {
+    model.can_advertise(camera, camera.buffer, frames, confidence) == (frames <= @count)
+  }
+}
+
+pub fn rate(camera: Camera, length: Count, confidence: Confidence) -> Rating {
+  claim result.has_outlooks_for(camera, length, confidence)
+  claim result.has_count_for(camera, length, confidence)
 
   outlooks = parallel.map(camera.scenes, scene => parallel.map(camera.cards, card => {
     outlook_for(Trial { scene, card, buffer: camera.buffer }, length, confidence)
@@ -24,12 +55,7 @@ pub fn rate(camera: Camera, length: Count, confidence: Confidence) -> Rating {
 
   prove every s, scene in camera.scenes {
     outlooks[s].size == camera.cards.size and every c, card in camera.cards {
-      is_count_for(
-        Trial { scene, card, buffer: camera.buffer },
-        length,
-        confidence,
-        outlooks[s][c].count,
-      )
+      outlooks[s][c].is_for(Trial { scene, card, buffer: camera.buffer }, length, confidence)
     }
   }
 
@@ -42,7 +68,7 @@ spec fn is_count_for(trial: Trial, length: Int, confidence: Confidence, count: I
 }
 
 fn outlook_for(trial: Trial, length: Count, confidence: Confidence) -> Outlook {
-  claim is_count_for(trial, length, confidence, result.count)
+  claim result.is_for(trial, length, confidence)
 
   frames = burst.follow(trial, length)
   var count = 0
@@ -56,6 +82,22 @@ fn outlook_for(trial: Trial, length: Count, confidence: Confidence) -> Outlook {
   }
 
   Outlook { frames, count }
+}
+
+// Returns the chance that none of the first `target` frames is delayed.
+pub fn Outlook.chance_of_reaching(self, target: Count) -> Fraction {
+  claim every trial: Trial {
+    every length in target..=max_number {
+      if burst.cover_burst(@frames, length) and burst.are_odds_of(@frames, trial) {
+        result.equals(model.lasting_ways(trial, target), model.all_ways(trial, target))
+      }
+    }
+  } by {
+    if target > @frames.size { longer_bursts.never_lasts_again(trial, @frames.size, target) }
+  }
+
+  // The frames end early only if a stall has become certain.
+  if target > @frames.size { whole(0) } else { @frames[target - 1].lasting_chance() }
 }
 
 fn least_count(outlooks: [List<Outlook>], length: Count) -> Int {

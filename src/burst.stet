@@ -38,16 +38,25 @@ pub spec fn stalled_ways(frames: [Frame], growth: Int) -> Int {
   stalled_ways(frames[..frames.size - 1], growth) * growth + last.first_delayed.value()
 }
 
-// Returns each frame's odds, in order. They end early if a stall has become certain.
-pub fn follow(trial: Trial, length: Count) -> List<Frame> {
-  claim 1 <= result.size <= length
-  claim result.size == length or result[result.size - 1].on_time.value() == 0
-
-  // The odds are exactly the model's.
-  claim every index, frame in result {
-    frame.on_time.value() == model.lasting_ways(trial, index + 1)
+// Whether these are exactly the model's odds for the first frames of a burst.
+pub spec fn are_odds_of(frames: [Frame], trial: Trial) -> Bool {
+  every index, frame in frames {
+    frame.first_delayed.value() == model.delayed_ways(trial, index + 1)
+      and frame.on_time.value() == model.lasting_ways(trial, index + 1)
       and frame.all_ways.value() == model.all_ways(trial, index + 1)
   }
+}
+
+// Whether there's a frame for all of the burst, or for all of it until a stall is certain.
+pub spec fn cover_burst(frames: [Frame], length: Int) -> Bool {
+  1 <= frames.size <= length
+    and (frames.size == length or frames[frames.size - 1].on_time.value() == 0)
+}
+
+// Returns each frame's odds, in order. They end early if a stall has become certain.
+pub fn follow(trial: Trial, length: Count) -> List<Frame> {
+  claim cover_burst(result, length)
+  claim are_odds_of(result, trial)
 
   // At every frame, the chances of each stall so far and of lasting total exactly one.
   claim every index, frame in result {
@@ -68,11 +77,10 @@ pub fn follow(trial: Trial, length: Count) -> List<Frame> {
     invariant stalled_ways(frames, model.period_ways(trial)) * model.period_ways(trial)
         + total_ways(levels.entry_list()) * model.picture_ways(trial)
       == model.all_ways(trial, done + 1)
-    invariant every index, frame in frames {
-      frame.on_time.value() == model.lasting_ways(trial, index + 1)
-        and frame.all_ways.value() == model.all_ways(trial, index + 1)
-    }
-
+    invariant are_odds_of(frames, trial)
+    invariant done == 0
+      or total_ways(levels.entry_list()) * model.picture_ways(trial)
+        == model.lasting_ways(trial, done) * model.period_ways(trial)
     invariant every index, frame in frames {
       stalled_ways(frames[..index + 1], model.period_ways(trial)) + frame.on_time.value()
         == frame.all_ways.value()
@@ -81,8 +89,7 @@ pub fn follow(trial: Trial, length: Count) -> List<Frame> {
     var first_delayed = Nat.zero()
     levels = after_picture(levels, trial, edit first_delayed)
     all_ways = all_ways.mul(as_nat(trial.scene.total_weight()))
-    prove onward(levels.entry_list(), trial, 0, trial.card.ticks_per_frame)
-      == total_ways(levels.entry_list())
+    proof with_no_frames_left(levels.entry_list(), trial, trial.card.ticks_per_frame)
     frames.push(Frame { first_delayed, on_time: count_ways(levels), all_ways })
     if levels.is_empty() { break }
 

@@ -5,6 +5,7 @@ import ./camera { Amount, Camera, Confidence, Trial }
 // The ways in which the next `frames` frames are all accepted, if the first is due in `ticks` ticks
 // and the buffer holds `level`. Each history counts as the product of its outcomes' weights.
 pub spec fn ways_from(trial: Trial, frames: Int, ticks: Int, level: Int, is_paused: Bool) -> Int {
+  claim result >= 0
   decreases (frames, ticks)
 
   card = trial.card
@@ -30,8 +31,17 @@ pub spec fn lasting_ways(trial: Trial, frames: Int) -> Int {
     + first.paused * ways_from(trial, frames, 0, 0, true)
 }
 
+// The ways in which this frame is the first delayed one: it's reached, but the burst doesn't last
+// through it. They're out of `all_ways(trial, frame)`.
+pub spec fn delayed_ways(trial: Trial, frame: Int) -> Int {
+  if frame <= 1 { return all_ways(trial, 1) - lasting_ways(trial, 1) }
+  lasting_ways(trial, frame - 1) * period_ways(trial) - lasting_ways(trial, frame)
+}
+
 // All the ways that the first `frames` frames can go, for 1 frame or more.
 pub spec fn all_ways(trial: Trial, frames: Int) -> Int {
+  claim result > 0
+
   first = trial.card.first_tick
   if frames <= 1 { return (first.writing + first.paused) * picture_ways(trial) }
   all_ways(trial, frames - 1) * period_ways(trial)

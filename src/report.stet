@@ -1,6 +1,6 @@
 // Works out all of the answers for a description, and writes them up.
 import unicode
-import ./advertised { Outlook, Rating }
+import ./advertised { Rating }
 import ./description { Description }
 import ./distribution { Style }
 import ./fraction { Fraction, whole }
@@ -22,7 +22,7 @@ pub fn write(text: Str, style: Style) -> Text {
     for card_index, card in given.cards {
       outlook = rating.outlooks[scene_index][card_index]
       report.add("\nScene {scene.name}, card {card.name}\n{distribution.draw(outlook, style)}")
-      reaches = style.lasting_text(chance_of_reaching(given.target, outlook))
+      reaches = style.lasting_text(outlook.chance_of_reaching(given.target))
       summary.push([scene.name, card.name, "{outlook.count}", reaches])
     }
   }
@@ -32,11 +32,6 @@ pub fn write(text: Str, style: Style) -> Text {
   report.add(count_line(given, rating))
   report.add(memory_line(given, steps))
   report
-}
-
-fn chance_of_reaching(target: Int, outlook: Outlook) -> Fraction {
-  // The frames end early only if a stall has become certain.
-  if target > outlook.frames.size { whole(0) } else { outlook.frames[target - 1].lasting_chance() }
 }
 
 fn count_line(given: Description, rating: Rating) -> Text {

@@ -34,6 +34,10 @@ spec fn fitting(
   })
 }
 
+proof fn with_no_frames_left(entries: [Entry], trial: Trial, ticks: Int) {
+  claim onward(entries, trial, 0, ticks) == total_ways(entries)
+}
+
 proof fn one_level_grows(entries: [Entry], level: Amount, after: Ways, writing: Int, paused: Int) {
   spec before = map_get(entries, level)
 

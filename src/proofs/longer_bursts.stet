@@ -25,6 +25,19 @@ pub proof fn longer_fails_too(trial: Trial, frames: Int, longer: Int, confidence
   }
 }
 
+// Once a stall is certain, it stays so.
+pub proof fn never_lasts_again(trial: Trial, frames: Int, longer: Int) {
+  require 1 <= frames <= longer, lasting_ways(trial, frames) == 0
+  claim lasting_ways(trial, longer) == 0
+  decreases longer
+
+  if longer > frames {
+    never_lasts_again(trial, frames, longer - 1)
+    one_more_frame(trial, longer - 1, 0, 0, false)
+    one_more_frame(trial, longer - 1, 0, 0, true)
+  }
+}
+
 proof fn still_below(
   lasting: Int,
   all: Int,
