@@ -10,12 +10,31 @@ const longest_bar = 30
 
 pub type Style = percentages | fractions
 
-// Percentages err on the side of caution: a stall's chance goes up, and a burst's goes down.
+// Whether `text` gives a stall's chance exactly, or makes it look a little likelier than it is.
+pub spec fn Style.shows_stall(self, text: [u8], chance: Fraction) -> Bool {
+  match self {
+    :fractions => chance.is_written_as(text)
+    :percentages => numbers.is_percent_for(text, chance, rounds_up: true)
+  }
+}
+
+// Whether `text` gives the chance of lasting exactly, or makes it look a little less likely.
+pub spec fn Style.shows_lasting(self, text: [u8], chance: Fraction) -> Bool {
+  match self {
+    :fractions => chance.is_written_as(text)
+    :percentages => numbers.is_percent_for(text, chance, rounds_up: false)
+  }
+}
+
 pub fn Style.stall_text(self, chance: Fraction) -> Text {
+  claim @shows_stall(result, chance)
+
   if self == :fractions { chance.exact_text() } else { numbers.percent(chance, rounds_up: true) }
 }
 
 pub fn Style.lasting_text(self, chance: Fraction) -> Text {
+  claim @shows_lasting(result, chance)
+
   if self == :fractions { chance.exact_text() } else { numbers.percent(chance, rounds_up: false) }
 }
 

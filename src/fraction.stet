@@ -119,9 +119,19 @@ fn divide_exactly(dividend: Nat, divisor: Nat) -> Nat {
   division.quotient
 }
 
+// Whether `text` is a whole number, or two with a slash between them, that has exactly its value.
+pub spec fn Fraction.is_written_as(self, text: [u8]) -> Bool {
+  slash = text.find('/') else return @equals(value_of_digits(text, 10), 1)
+  @equals(value_of_digits(text[..slash], 10), value_of_digits(text[slash + 1..], 10))
+}
+
 // Writes it in lowest terms, as in 3/4, or as a whole number.
 pub fn Fraction.exact_text(self) -> Text {
+  claim @is_written_as(result)
+
   lowest = @reduced()
+  proof decimal_back(lowest.top())
+  proof decimal_back(lowest.bottom())
   if lowest.denominator == Nat.from_u64(1) { return "{lowest.numerator}" }
   "{lowest.numerator}/{lowest.denominator}"
 }
