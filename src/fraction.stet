@@ -19,6 +19,12 @@ pub spec fn Fraction.equals(self, top: Int, bottom: Int) -> Bool {
   bottom > 0 and @top() * bottom == top * @bottom()
 }
 
+// If a/b is c/d, and that's e/f, then a/b is e/f.
+pub proof fn equal_in_turn(a: Int, b: Int, c: Int, d: Int, e: Int, f: Int) {
+  require d > 0, a * d == c * b, c * f == e * d
+  claim a * f == e * b
+}
+
 pub fn ratio(numerator: u64, denominator: u64) -> Fraction {
   require denominator > 0
   claim result.top() == numerator and result.bottom() == denominator

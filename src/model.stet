@@ -38,6 +38,15 @@ pub spec fn delayed_ways(trial: Trial, frame: Int) -> Int {
   lasting_ways(trial, frame - 1) * period_ways(trial) - lasting_ways(trial, frame)
 }
 
+// The ways in which the first delayed frame is any from `first` to `last`, out of
+// `all_ways(trial, last)`.
+pub spec fn delayed_between(trial: Trial, first: Int, last: Int) -> Int {
+  decreases max(last - first + 1, 0)
+
+  if last < first { return 0 }
+  delayed_between(trial, first, last - 1) * period_ways(trial) + delayed_ways(trial, last)
+}
+
 // All the ways that the first `frames` frames can go, for 1 frame or more.
 pub spec fn all_ways(trial: Trial, frames: Int) -> Int {
   claim result > 0
