@@ -17,8 +17,28 @@ pub data Description {
 
 pub type Positive = Fraction where not it.is_zero()
 
-pub data Scene { name: Text, line: Int, sizes: List<PictureSize> }
+pub type Scene {
+  pub readonly name: Text,
+  pub readonly line: Int,
+  pub readonly sizes: List<PictureSize>,
+}
+  claim total_top(@sizes) == total_bottom(@sizes)  // Its chances total exactly one.
+
 pub data PictureSize { megabytes: Fraction, chance: Positive }
+
+// The numerator and the denominator of the sum of some sizes' chances.
+pub spec fn total_top(sizes: [PictureSize]) -> Int {
+  last = sizes.last() else return 0
+  others = sizes[..sizes.size - 1]
+  total_top(others) * last.chance.bottom() + last.chance.top() * total_bottom(others)
+}
+
+pub spec fn total_bottom(sizes: [PictureSize]) -> Int {
+  claim result > 0
+
+  last = sizes.last() else return 1
+  total_bottom(sizes[..sizes.size - 1]) * last.chance.bottom()
+}
 
 pub data Card { name: Text, line: Int, speed: Fraction, pausing: Pausing? }
 pub data Pausing { writes_for: Positive, pauses_for: Positive, start: Start }
@@ -50,6 +70,13 @@ data Entry { line: Int, key: Key, value: Text }
 data Section { place: Place, name: Text, line: Int, entries: List<Entry> = [] }
 
 pub fn parse(text: Str) -> Description {
+  claim if succeeds {
+    result.scenes.size >= 1
+      and result.cards.size >= 1
+      and result.target <= result.burst
+      and 0 < result.confidence.top() <= result.confidence.bottom()
+  }
+
   sections = split_sections(text)
   top = sections[0]
   description = Description {
@@ -136,11 +163,17 @@ fn Section.scene(self) -> Scene {
   _ = @required(:picture_size)
   var sizes = List<PictureSize>(), total = whole(0)
   for entry in @entries {
+    invariant total.equals(total_top(sizes), total_bottom(sizes))
+
     (amount, some(odds)) = entry.value.cut_last(' ') else fail entry.misspelled()
     megabytes = Entry { ..entry, value: amount }.megabytes()
     chance = Entry { ..entry, value: odds }.chance()
-    total = total.add(chance)
-    if not chance.is_zero() { sizes.push(PictureSize { megabytes, chance }) }
+    if chance.is_zero() { continue }
+
+    sum = total.add(chance)
+    proof fraction.sum_equals(sum, total, chance, total_top(sizes), total_bottom(sizes))
+    total = sum
+    sizes.push(PictureSize { megabytes, chance })
   }
 
   if total.compare(whole(1)) != 0 {
@@ -221,6 +254,8 @@ fn Entry.count(self, units: [Text]) -> Count {
 }
 
 fn Entry.chance(self) -> Fraction {
+  claim if succeeds { result.top() <= result.bottom() }
+
   chance = @measure(share_in)
   if chance.compare(whole(1)) > 0 { fail @mistake("has a chance of more than 100%") }
   chance

@@ -90,3 +90,40 @@ test "a camera needs a scene and a card" {
     ..,
   }
 }
+
+fn refused_line(lines: [Text]) -> Int? {
+  _ = parse(lines.join("\n")) catch mistake { return mistake.line }
+  none
+}
+
+test "a slip in any one line is refused, and that line is named" {
+  text = "{sample}\nstarts paused\nmemory-step 64 MB"
+  var lines: List<Text> = text.lines().map(line => "{line.cut('#').0.trim()}")
+  index = each(0..lines.size)
+  (word, some(value)) = lines[index].cut(' ') else return
+  if word == "scene" or word == "card" { return }  // Any words make a name.
+
+  lines[index] = each(
+    "{word}",
+    "{word}s {value}",
+    "{word}: {value}",
+    "{word} -{value}",
+    "{word} ~{value}",
+    "{word} 1,{value}",
+    "{word} 1 {value}",
+    "{word} {value}s",
+    "{word} {value} 1",
+  )
+
+  expect refused_line(lines) == index + 1
+}
+
+test "chances that miss 100% by a hair are refused" {
+  wrong = each("74.999999999999999999999999%", "75.000000000000000000000001%")
+  expect complaint("75%", wrong).starts_with(`7: scene "plain sky" has chances that total `)
+}
+
+test "a count may be 2^60, and no more" {
+  expect parse(sample.replace("60", "{1 << 60}")).burst == 1 << 60
+  expect complaint("60", "{(1 << 60) + 1}") == "4: burst is too large to count"
+}

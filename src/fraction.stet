@@ -25,6 +25,25 @@ pub proof fn equal_in_turn(a: Int, b: Int, c: Int, d: Int, e: Int, f: Int) {
   claim a * f == e * b
 }
 
+// A sum is the same however its first term is written.
+pub proof fn sum_equals(sum: Fraction, first: Fraction, second: Fraction, top: Int, bottom: Int) {
+  spec sum_top = first.top() * second.bottom() + second.top() * first.bottom()
+  spec sum_bottom = first.bottom() * second.bottom()
+
+  require sum.equals(sum_top, sum_bottom), first.equals(top, bottom)
+
+  claim sum.equals(top * second.bottom() + second.top() * bottom, bottom * second.bottom())
+
+  equal_in_turn(
+    sum.top(),
+    sum.bottom(),
+    sum_top,
+    sum_bottom,
+    top * second.bottom() + second.top() * bottom,
+    bottom * second.bottom(),
+  )
+}
+
 pub fn ratio(numerator: u64, denominator: u64) -> Fraction {
   require denominator > 0
   claim result.top() == numerator and result.bottom() == denominator
