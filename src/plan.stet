@@ -1,14 +1,23 @@
 // Turns a description's megabytes, seconds and fractions into whole numbers, with no rounding.
+part proofs/plan
+
 import big { Nat }
 import ./camera { Camera, Card, Count, PictureSize, Scene, StateOdds }
-import ./description { Description, Mistake, Pausing }
+import ./conversion
+import ./description { Description, Mistake, Pausing, Positive }
 import ./fraction { Fraction, common_denominator, whole }
 
-// `memory_step` is in the same unit as the camera's amounts.
-pub data Plan { camera: Camera, memory_step: Count }
+pub data Plan {
+  camera: Camera,
+  memory_step: Count,  // This is in the same unit as the camera's amounts.
+  per_megabyte: Nat,   // So many of those units make 1 MB.
+  tick: Fraction,      // A tick lasts for so many seconds.
+}
 
 pub fn make(given: Description) -> Plan {
-  tick = whole(1).div(given.frame_rate.mul(whole(u64(given.ticks_per_frame))))
+  claim if succeeds { conversion.is_plan_for(result, given) }
+
+  tick = tick_length(given.frame_rate, given.ticks_per_frame)
   var amounts: List<Fraction> = [given.buffer, given.memory_step]
   for scene in given.scenes { amounts.append(scene.sizes.map(size => size.megabytes)) }
   for card in given.cards { amounts.push(card.speed.mul(tick)) }
@@ -21,16 +30,44 @@ pub fn make(given: Description) -> Plan {
       cards: given.cards.map(card => make_card(card, given.ticks_per_frame, tick, per_megabyte)),
     },
     memory_step: amount(given.memory_step, per_megabyte),
+    per_megabyte,
+    tick,
   }
 }
 
+fn tick_length(frame_rate: Positive, ticks_per_frame: Count) -> Fraction {
+  claim frame_rate.equals(result.bottom(), result.top() * ticks_per_frame)
+
+  ticks_per_second = frame_rate.mul(whole(u64(ticks_per_frame)))
+  tick = whole(1).div(ticks_per_second)
+  proof fraction.equal_in_turn(
+    tick.bottom(),
+    tick.top(),
+    ticks_per_second.top(),
+    ticks_per_second.bottom(),
+    frame_rate.top() * ticks_per_frame,
+    frame_rate.bottom(),
+  )
+  tick
+}
+
 fn make_scene(scene: description.Scene, per_megabyte: Nat) -> Scene {
+  proved require per_megabyte.value() > 0
+  claim if succeeds { conversion.is_scene_for(result, scene, per_megabyte.value()) }
+
   total = total_weight(scene.sizes.map(size => size.chance), scene.line)
   sizes = scene.sizes.map(size => PictureSize {
     amount: amount(size.megabytes, per_megabyte),
     weight: weight(size.chance, total),
   })
 
+  prove every index, size in sizes {
+    scene.sizes[index].megabytes.equals(size.amount, per_megabyte.value())
+      and scene.sizes[index].chance.equals(size.weight, total)
+  }
+
+  proof weights_total(sizes, scene.sizes, total)
+  prove sizes.sum(size => size.weight) == total
   Scene { name: scene.name, sizes }
 }
 
@@ -40,6 +77,12 @@ fn make_card(
   tick: Fraction,
   per_megabyte: Nat,
 ) -> Card {
+  proved require per_megabyte.value() > 0 and tick.top() > 0
+  claim if succeeds {
+    result.ticks_per_frame == ticks_per_frame
+      and conversion.is_card_for(result, card, tick, per_megabyte.value())
+  }
+
   writing = StateOdds { writing: 1, paused: 0 }
   steady = Card {
     name: card.name,
@@ -62,6 +105,8 @@ fn make_card(
   (stops, resumes) = (tick.div(pausing.writes_for), tick.div(pausing.pauses_for))
   total = total_weight([stops, resumes], card.line)
   (stop, resume) = (weight(stops, total), weight(resumes, total))
+  proof spell_lasts(pausing.writes_for, tick, stops, stop, total)
+  proof spell_lasts(pausing.pauses_for, tick, resumes, resume, total)
   Card {
     ..steady,
     first_tick: first_tick(pausing, card.line),
@@ -71,18 +116,58 @@ fn make_card(
 }
 
 fn first_tick(pausing: Pausing, line: Int) -> StateOdds {
+  claim if succeeds { conversion.is_start_for(result, pausing) }
+
   is_paused = match pausing.start {
     :writing => whole(0)
     :paused => whole(1)
-    :either => pausing.pauses_for.div(pausing.writes_for.add(pausing.pauses_for))
+    :either => paused_share(pausing.writes_for, pausing.pauses_for)
   }
 
   total = total_weight([is_paused], line)
   paused = weight(is_paused, total)
+  spec writing_part = pausing.writes_for.top() * pausing.pauses_for.bottom()
+  spec paused_part = pausing.pauses_for.top() * pausing.writes_for.bottom()
+  prove if pausing.start == :either {
+    paused * (writing_part + paused_part) == paused_part * total
+  } by {
+    fraction.equal_in_turn(
+      paused,
+      total,
+      is_paused.top(),
+      is_paused.bottom(),
+      paused_part,
+      writing_part + paused_part,
+    )
+  }
+
   StateOdds { writing: total - paused, paused }
 }
 
+// Returns the share of its time for which a card is paused, in the long run.
+fn paused_share(writes_for: Positive, pauses_for: Positive) -> Fraction {
+  spec writing_part = writes_for.top() * pauses_for.bottom()
+  spec paused_part = pauses_for.top() * writes_for.bottom()
+  claim result.equals(paused_part, writing_part + paused_part)
+
+  both = writes_for.add(pauses_for)
+  share = pauses_for.div(both)
+  proof fraction.equal_in_turn(
+    share.top(),
+    share.bottom(),
+    pauses_for.top() * both.bottom(),
+    pauses_for.bottom() * both.top(),
+    paused_part,
+    writing_part + paused_part,
+  )
+  share
+}
+
 fn amount(megabytes: Fraction, per_megabyte: Nat) -> Int {
+  claim if succeeds {
+    result * megabytes.bottom() == megabytes.top() * per_megabyte.value()
+  }
+
   camera.small_number(megabytes.numerator_over(per_megabyte)) else fail too_much_memory()
 }
 
@@ -94,11 +179,15 @@ pub fn too_much_memory() -> Mistake {
 }
 
 fn total_weight(chances: [Fraction], line: Int) -> Int {
+  claim if succeeds { result > 0 }
+
   camera.small_number(common_denominator(chances))
     else fail Mistake { line, message: "these odds are too fine to count, so use fewer digits" }
 }
 
 fn weight(chance: Fraction, total: Int) -> Int {
+  claim result * chance.bottom() == chance.top() * total
+
   camera.small_number(chance.numerator_over(Nat.from_u64(u64(total))))
     else panic("a chance is at most 1, so its weight is at most the total")
 }

@@ -35,6 +35,8 @@ test "a description becomes whole numbers" {
   expect plan_of(sample) == Plan {
     camera: Camera { buffer: 600, scenes: [Scene { name: "a", sizes }], cards: [card] },
     memory_step: 6,
+    per_megabyte: Nat.from_u64(6),
+    tick: fraction.ratio(1, 24),
   }
 }
 
@@ -73,4 +75,30 @@ test "numbers that don't fit are refused" {
     sample.replace("40%", "40.00000000000000000001%").replace("60%", "59.99999999999999999999%")
   expect plan_of(fine_odds) fails Mistake { line: 7, .. }
   expect plan_of(sample.replace("1 s", "1.00000000000000000001 s")) fails Mistake { line: 10, .. }
+}
+
+test "a spell of exactly one tick is accepted, and always ends" {
+  card = plan_of(sample.replace("1 s", "1/24 s").replace("250 ms", "1/24 s")).camera.cards[0]
+  expect card.after_writing == StateOdds { writing: 0, paused: 1 }
+  expect card.after_pausing == StateOdds { writing: 1, paused: 0 }
+}
+
+fn with_buffer(units: Int) -> Text { sample.replace("buffer 100", "buffer {units}/6") }
+
+fn with_odds(total: Int) -> Text {
+  sample.replace("40%", "1/{total}").replace("60%", "{total - 1}/{total}")
+}
+
+fn with_spells(ticks: Int) -> Text {
+  sample.replace("1 s", "{ticks}/24 s").replace("250 ms", "1/24 s") + "\nstarts writing"
+}
+
+test "an amount or a common denominator may be 2^60, and no more" {
+  most = 1 << 60
+  expect plan_of(with_buffer(most)).camera.buffer == most
+  expect plan_of(with_buffer(most + 1)) fails Mistake { line: none, .. }
+  expect plan_of(with_odds(most)).camera.scenes[0].total_weight() == most
+  expect plan_of(with_odds(most + 1)) fails Mistake { line: 7, .. }
+  expect plan_of(with_spells(most)).camera.cards[0].after_writing.total_weight() == most
+  expect plan_of(with_spells(most + 1)) fails Mistake { line: 10, .. }
 }
