@@ -5,7 +5,7 @@ import ./camera { Amount, Camera, Confidence, Count, max_number }
 import ./estimate
 import ./model { can_advertise }
 import ./proofs/larger_buffers
-import ./search
+import ./search { Search }
 
 // Returns the fewest steps of memory to add so that `target` frames can be advertised, or none if
 // no buffer that an Amount can hold is enough.
@@ -21,16 +21,19 @@ pub fn extra_steps(camera: Camera, step: Count, target: Count, confidence: Confi
   }
 
   most = (max_number - camera.buffer) / step
-  guess = guess_steps(camera, step, target, confidence, most)
-  least = search.least_passing(
-    guess,
-    most,
-    steps => is_enough(camera, camera.buffer + steps * step, target, confidence),
-  )
+  var tried = Search.new(guess_steps(camera, step, target, confidence, most), most)
+  while not tried.is_done() {
+    invariant tried.passing <= most + 1
+    invariant tried.failing == -1
+      or not can_advertise(camera, camera.buffer + tried.failing * step, target, confidence)
+    invariant tried.passing == most + 1
+      or can_advertise(camera, camera.buffer + tried.passing * step, target, confidence)
+    decreases tried.passing - tried.failing
 
-  spec failing = (least else most + 1) - 1
-  prove failing == -1
-    or not can_advertise(camera, camera.buffer + failing * step, target, confidence)
+    tried.record(is_enough(camera, camera.buffer + tried.next * step, target, confidence))
+  }
+
+  spec failing = tried.failing
   prove every fewer in 0..=failing {
     not can_advertise(camera, camera.buffer + fewer * step, target, confidence)
   } by {
@@ -43,7 +46,7 @@ pub fn extra_steps(camera: Camera, step: Count, target: Count, confidence: Confi
     )
   }
 
-  least
+  if tried.passing <= most { tried.passing } else { none }
 }
 
 fn is_enough(camera: Camera, buffer: Amount, target: Count, confidence: Confidence) -> Bool {

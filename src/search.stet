@@ -1,33 +1,48 @@
-// Returns the least number from 0 to `most` that passes, given that all the numbers above one that
-// passes do too. It works outward from `guess`, so a right guess costs at most two tries.
-pub fn least_passing(guess: Int, most: Int, passes: pure fn(Int) -> Bool) -> Int? {
+// Finds the least number from 0 to some limit that passes a test, given that all the numbers above
+// one that passes do too. It works outward from a guess, so a right guess costs at most two tries.
+//
+// The caller runs the test. A claim that called it from here would have to assume that it returns.
+pub type Search {
+  pub readonly failing: Int,  // The largest number that has failed, or -1.
+  pub readonly passing: Int,  // The least that has passed, or one more than the limit.
+  pub readonly next: Int,     // The number to try, until the search is done.
+  stride: Int,
+}
+  claim -1 <= @failing < @passing <= (1 << 60) + 1
+  claim @passing - @failing == 1 or @failing < @next < @passing
+
+pub fn Search.new(guess: Int, most: Int) -> Search {
   require 0 <= guess <= most <= 1 << 60
-  claim if result is some(least) {
-    0 <= least <= most and passes(least) and (least == 0 or not passes(least - 1))
+  claim result.failing == -1 and result.passing == most + 1
+
+  Search { failing: -1, passing: most + 1, next: guess, stride: 1 }
+}
+
+pub fn Search.is_done(self) -> Bool { @passing - @failing == 1 }
+
+// Takes the outcome of trying `next`.
+pub fn Search.record(edit self, has_passed: Bool) {
+  require not @is_done()
+  claim @passing == if has_passed { old @next } else { old @passing }
+  claim @failing == if has_passed { old @failing } else { old @next }
+
+  if has_passed {
+    @passing = @next
+    @next -= @stride
   } else {
-    not passes(most)
+    @failing = @next
+    @next += @stride
   }
 
-  var failing = -1, passing = most + 1, next = guess, stride = 1
-  while passing - failing > 1 {
-    invariant -1 <= failing < passing <= most + 1
-    invariant passing - failing == 1 or failing < next < passing
-    invariant failing == -1 or not passes(failing)
-    invariant passing == most + 1 or passes(passing)
+  @stride = min(2 * @stride, @passing - @failing)
+  if @next <= @failing or @next >= @passing { @next = @failing + (@passing - @failing) / 2 }
+}
 
-    if passes(next) {
-      passing = next
-      next -= stride
-    } else {
-      failing = next
-      next += stride
-    }
-
-    stride = min(2 * stride, passing - failing)
-    if next <= failing or next >= passing { next = failing + (passing - failing) / 2 }
-  }
-
-  if passing <= most { passing } else { none }
+// Runs a whole search, for a caller that has nothing to prove about it.
+pub fn least_passing(guess: Int, most: Int, passes: pure fn(Int) -> Bool) -> Int? {
+  var search = Search.new(guess, most)
+  while not search.is_done() { search.record(passes(search.next)) }
+  if search.passing <= most { search.passing } else { none }
 }
 
 test "the least number is found from any guess" {
