@@ -74,6 +74,15 @@ test "a mistake in the description exits with 1, and prints no report" with scen
   })
 }
 
+test "a target that needs more memory than can be counted is refused" with scenarios {
+  with_tool(() => {
+    expect run_changed("20 MB", "{1 << 59} MB") == CommandResult {
+      exit_code: 1,
+      stderr: "stutter: the amounts of memory are too large to count, or need too fine a unit\n",
+    }
+  })
+}
+
 test "a wrong command line or a missing file exits with 2" with scenarios {
   with_tool(() => {
     expect run_command("x")

@@ -7,17 +7,41 @@ import ./model { can_advertise }
 import ./proofs/larger_buffers
 import ./search { Search }
 
+// Whether so many steps of memory are enough to advertise `target` frames, and no fewer are.
+pub spec fn are_fewest_steps(
+  steps: Int,
+  camera: Camera,
+  step: Count,
+  target: Count,
+  confidence: Confidence,
+) -> Bool {
+  0 <= steps and camera.buffer + steps * step <= max_number and every added in 0..=steps {
+    can_advertise(camera, camera.buffer + added * step, target, confidence) == (added == steps)
+  }
+}
+
+pub proof fn none_needed(
+  steps: Int,
+  camera: Camera,
+  step: Count,
+  target: Count,
+  confidence: Confidence,
+) {
+  require are_fewest_steps(steps, camera, step, target, confidence)
+  claim (steps == 0) == can_advertise(camera, camera.buffer, target, confidence)
+
+  prove can_advertise(camera, camera.buffer + 0 * step, target, confidence) == (steps == 0)
+}
+
 // Returns the fewest steps of memory to add so that `target` frames can be advertised, or none if
 // no buffer that an Amount can hold is enough.
 pub fn extra_steps(camera: Camera, step: Count, target: Count, confidence: Confidence) -> Int? {
-  spec most_steps = (max_number - camera.buffer) / step
   claim if result is some(steps) {
-    0 <= steps <= most_steps
-      and can_advertise(camera, camera.buffer + steps * step, target, confidence)
-  }
-
-  claim every fewer in 0..(result else most_steps + 1) {
-    not can_advertise(camera, camera.buffer + fewer * step, target, confidence)
+    are_fewest_steps(steps, camera, step, target, confidence)
+  } else {
+    every steps in 0..=(max_number - camera.buffer) / step {
+      not can_advertise(camera, camera.buffer + steps * step, target, confidence)
+    }
   }
 
   most = (max_number - camera.buffer) / step

@@ -1,37 +1,48 @@
-// Works out all of the answers for a description, and writes them up.
+// Writes up the answers for a description.
 import unicode
-import ./advertised { Rating }
+import ./advertised { Outlook, Rating }
+import ./answers { Answers }
+import ./camera { Count }
 import ./description { Description }
 import ./distribution { Style }
 import ./fraction { Fraction, whole }
-import ./memory
 import ./numbers
-import ./plan
 
 pub fn write(text: Str, style: Style) -> Text {
   given = description.parse(text)
-  planned = plan.make(given)
-  rating = advertised.rate(planned.camera, given.burst, given.confidence)
-  steps = memory.extra_steps(planned.camera, planned.memory_step, given.target, given.confidence)
-    else fail plan.too_much_memory()
+  found = answers.work_out(given)
 
   var report = "Bursts of {frames(given.burst)} at {numbers.decimal(given.frame_rate)} fps, "
   report.add("with a buffer of {megabytes(given.buffer)}\n")
   var summary: List<List<Text>> = [["Scene", "Card", "Count", "Reaches {given.target}"]]
   for scene_index, scene in given.scenes {
     for card_index, card in given.cards {
-      outlook = rating.outlooks[scene_index][card_index]
+      outlook = found.rating.outlooks[scene_index][card_index]
       report.add("\nScene {scene.name}, card {card.name}\n{distribution.draw(outlook, style)}")
-      reaches = style.lasting_text(outlook.chance_of_reaching(given.target))
-      summary.push([scene.name, card.name, "{outlook.count}", reaches])
+      summary.push(summary_line(scene.name, card.name, outlook, given.target, style))
     }
   }
 
   align: unicode.Align = if style == :fractions { :left } else { :right }
   report.add("\n{unicode.format_table(summary, [:left, :left, :right, align])}\n")
-  report.add(count_line(given, rating))
-  report.add(memory_line(given, steps))
+  report.add(count_line(given, found.rating))
+  report.add(memory_line(given, found))
   report
+}
+
+fn summary_line(
+  scene: Str,
+  card: Str,
+  outlook: Outlook,
+  target: Count,
+  style: Style,
+) -> List<Text> {
+  claim result.size == 4 and result[2] == signed_decimal(outlook.count)
+  claim if outlook.chance_of_reaching(target) returns chance {
+    style.shows_lasting(result[3], chance)
+  }
+
+  [scene, card, "{outlook.count}", style.lasting_text(outlook.chance_of_reaching(target))]
 }
 
 fn count_line(given: Description, rating: Rating) -> Text {
@@ -40,12 +51,11 @@ fn count_line(given: Description, rating: Rating) -> Text {
   "Advertised count at {confidence}% confidence: {frames(rating.count)}{limit}\n"
 }
 
-fn memory_line(given: Description, steps: Int) -> Text {
-  extra = given.memory_step.mul(whole(u64(steps)))
-  answer = if steps == 0 {
+fn memory_line(given: Description, found: Answers) -> Text {
+  answer = if found.extra_megabytes.is_zero() {
     "none"
   } else {
-    "{megabytes(extra)}, for a buffer of {megabytes(given.buffer.add(extra))}"
+    "{megabytes(found.extra_megabytes)}, for a buffer of {megabytes(found.total_megabytes)}"
   }
 
   "Extra memory to advertise {frames(given.target)}: {answer}\n"
