@@ -1,6 +1,9 @@
 // What the odds are, as a sum over every way that a burst can go. Only claims use this, and it
 // shares no code with the calculation.
+part proofs/extremes
+
 import ./camera { Amount, Camera, Confidence, Trial }
+import ./proofs/longer_bursts
 
 // The ways in which the next `frames` frames are all accepted, if the first is due in `ticks` ticks
 // and the buffer holds `level`. Each history counts as the product of its outcomes' weights.
