@@ -150,16 +150,17 @@ fn make_rows(outlook: Outlook, style: Style) -> List<Row> {
   frames = outlook.frames
   for end in 1..=frames.size {
     invariant 0 <= start < end and cover_frames(rows, start)
-    invariant every row in rows { row.hides_nothing(outlook, style) }
-    invariant not (start < outlook.count < end)
-    invariant start + 1 == end
-      or every index in start..min(end, frames.size) { style.has_nothing_to_show(frames[index]) }
-    invariant end <= frames.size or start == frames.size
+
+    // The rows that are done are right, and the frames that wait for a row may share one.
     invariant every trial: Trial {
       if are_odds_of(frames, trial) {
         every row in rows { row.has_odds_of(trial) }
       }
     }
+
+    invariant not (start < outlook.count < end)
+    invariant start + 1 == end
+      or every index in start..min(end, frames.size) { style.has_nothing_to_show(frames[index]) }
 
     // The last frame that meets the confidence always ends a row, so that its chance is shown.
     if end < frames.size

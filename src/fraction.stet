@@ -33,15 +33,6 @@ pub proof fn sum_equals(sum: Fraction, first: Fraction, second: Fraction, top: I
   require sum.equals(sum_top, sum_bottom), first.equals(top, bottom)
 
   claim sum.equals(top * second.bottom() + second.top() * bottom, bottom * second.bottom())
-
-  equal_in_turn(
-    sum.top(),
-    sum.bottom(),
-    sum_top,
-    sum_bottom,
-    top * second.bottom() + second.top() * bottom,
-    bottom * second.bottom(),
-  )
 }
 
 pub fn ratio(numerator: u64, denominator: u64) -> Fraction {

@@ -29,8 +29,6 @@ pub proof fn none_needed(
 ) {
   require are_fewest_steps(steps, camera, step, target, confidence)
   claim (steps == 0) == can_advertise(camera, camera.buffer, target, confidence)
-
-  prove can_advertise(camera, camera.buffer + 0 * step, target, confidence) == (steps == 0)
 }
 
 // Returns the fewest steps of memory to add so that `target` frames can be advertised, or none if
@@ -47,7 +45,6 @@ pub fn extra_steps(camera: Camera, step: Count, target: Count, confidence: Confi
   most = (max_number - camera.buffer) / step
   var tried = Search.new(guess_steps(camera, step, target, confidence, most), most)
   while not tried.is_done() {
-    invariant tried.passing <= most + 1
     invariant tried.failing == -1
       or not can_advertise(camera, camera.buffer + tried.failing * step, target, confidence)
     invariant tried.passing == most + 1

@@ -60,9 +60,6 @@ fn four_places(count: Int) -> Text {
   claim read_percent(result) == count
   claim result.size >= 7 and '0' <= result[0] <= '9'
 
-  proof int_reads_back(count / 10_000, 0)
-  proof int_reads_back(count % 10_000, 4)
-  proof number_reads_back(count % 10_000, 4)
   "{count / 10_000}.{(count % 10_000).zero_pad(4)}%"
 }
 

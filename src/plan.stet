@@ -67,7 +67,6 @@ fn make_scene(scene: description.Scene, per_megabyte: Nat) -> Scene {
   }
 
   proof weights_total(sizes, scene.sizes, total)
-  prove sizes.sum(size => size.weight) == total
   Scene { name: scene.name, sizes }
 }
 
@@ -126,20 +125,6 @@ fn first_tick(pausing: Pausing, line: Int) -> StateOdds {
 
   total = total_weight([is_paused], line)
   paused = weight(is_paused, total)
-  spec writing_part = pausing.writes_for.top() * pausing.pauses_for.bottom()
-  spec paused_part = pausing.pauses_for.top() * pausing.writes_for.bottom()
-  prove if pausing.start == :either {
-    paused * (writing_part + paused_part) == paused_part * total
-  } by {
-    fraction.equal_in_turn(
-      paused,
-      total,
-      is_paused.top(),
-      is_paused.bottom(),
-      paused_part,
-      writing_part + paused_part,
-    )
-  }
 
   StateOdds { writing: total - paused, paused }
 }

@@ -15,9 +15,7 @@ proof fn rows_add_up(rows: [Row], count: Int, trial: Trial) {
     spec ways = reaching_ways(trial, row.first, row.last)
     spec all = model.all_ways(trial, row.last)
     reaching_a_row(trial, row.first, row.last)
-    if index == 0 {
-      row_total(row, trial, 1, 1)
-    } else {
+    if index > 0 {
       above = rows[index - 1].lasting
       fraction.equal_in_turn(
         above.top(),
@@ -27,7 +25,6 @@ proof fn rows_add_up(rows: [Row], count: Int, trial: Trial) {
         ways,
         all,
       )
-      row_total(row, trial, above.top(), above.bottom())
     }
   }
 }
@@ -35,20 +32,6 @@ proof fn rows_add_up(rows: [Row], count: Int, trial: Trial) {
 // The ways to stall in a row or last through it.
 spec fn reaching_ways(trial: Trial, first: Int, last: Int) -> Int {
   model.delayed_between(trial, first, last) + model.lasting_ways(trial, last)
-}
-
-proof fn row_total(row: Row, trial: Trial, top: Int, bottom: Int) {
-  spec all = model.all_ways(trial, row.last)
-  spec ways = reaching_ways(trial, row.first, row.last)
-
-  require row.has_odds_of(trial), ways * bottom == top * all
-
-  claim row.totals(top, bottom)
-
-  sum_top = row.stall.top() * row.lasting.bottom() + row.lasting.top() * row.stall.bottom()
-  sum_bottom = row.stall.bottom() * row.lasting.bottom()
-  prove sum_top * all == ways * sum_bottom
-  fraction.equal_in_turn(sum_top, sum_bottom, ways, all, top, bottom)
 }
 
 // A burst that reaches a row either stalls in it or lasts through it.
@@ -66,10 +49,8 @@ proof fn reaching_a_row(trial: Trial, first: Int, last: Int) {
 
   decreases last
 
-  prove model.delayed_between(trial, first, first - 1) == 0
   if last > 1 {
     prove ways == reaching_ways(trial, first, last - 1) * model.period_ways(trial)
-    prove model.all_ways(trial, last) == model.all_ways(trial, last - 1) * model.period_ways(trial)
   }
 
   if last > first { reaching_a_row(trial, first, last - 1) }

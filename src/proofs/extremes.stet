@@ -131,6 +131,5 @@ proof fn all_ways_is_a_product(trial: Trial, frames: Int) {
   if frames > 1 {
     all_ways_is_a_product(trial, frames - 1)
     ticks_multiply(trial, frames - 1, trial.card.ticks_per_frame)
-    prove ways_in_all(trial, frames, 0) == period_ways(trial) * ways_in_all(trial, frames - 1, 0)
   }
 }

@@ -81,12 +81,6 @@ proof fn one_more_frame(trial: Trial, frames: Int, ticks: Int, level: Int, is_pa
       size => ways_with(size, trial, frames, level, is_paused),
       size => period_ways(trial) * ways_with(size, trial, frames - 1, level, is_paused),
     )
-    sum_scaled(
-      trial.scene.sizes,
-      period_ways(trial),
-      size => ways_with(size, trial, frames - 1, level, is_paused),
-      size => period_ways(trial) * ways_with(size, trial, frames - 1, level, is_paused),
-    )
     by_size(trial, frames, level, is_paused)
     by_size(trial, frames - 1, level, is_paused)
   }
