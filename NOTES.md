@@ -27,8 +27,12 @@ SPEC.md is a brief. These choices change the numbers, so the owner should confir
 - Each scene is paired with each card, and lasts for the whole burst.
 - Frames that can't stall share a row. Without `--exact`, so do neighbors that are each below 0.0001%.
   A row always ends at the pair's own count, and a table ends once a stall is certain.
+- The likeliest row has a bar of 30 marks, and the others are in proportion, rounded down. So a row
+  with no bar may still have a chance. There are no bars with `--exact`.
 - A size may have a chance of 0%, and a card a speed of 0. Every other number has to be more than 0.
 - Two scenes or two cards can't share a name, and only `size` may be repeated.
-- The camera's own lines may come anywhere. Only a description's first mistake is reported.
+- The camera's own lines may come anywhere. Only the first mistake that's found is reported. Lines
+  that are unknown, misplaced or repeated are looked for before any value is read.
 - A description is refused if a count, an amount in the unit that divides all the amounts, or the
-  common denominator of a scene's or a card's chances is above 2^60.
+  common denominator of a scene's or a card's chances is above 2^60. That unit is the largest
+  that also divides 1 MB.

@@ -100,17 +100,47 @@ numbers. That example takes 20 seconds with a burst of 1,000 frames, 50 seconds 
 frame, and a minute and 750 MB at 29.97 fps.
 
 ## What's proved, and what's tested
-src/model.stet states the model, as a sum over every way that a burst can go. Once a camera is in
-whole ticks and units of memory, these are proved for every calculation that finishes:
-- The chance that no frame has been delayed yet is exactly the model's, at every frame. In the
-  model, a frame is accepted if and only if all of it fits.
-- The chances of each first delay and of finishing the burst total exactly one.
+src/model.stet states the model, as a sum over every way that a burst can go, and
+src/conversion.stet states how its whole numbers stand for megabytes, seconds and chances. The proofs
+begin once the description has been read, and end at the answers and the text of each chance. They're
+about calculations that finish, and don't rule out one that crashes or runs out of time or memory.
+
+Proved, for every description that's accepted:
+- It has a scene and a card, each scene's chances total exactly one, the target is within the burst,
+  and the confidence is more than 0% and at most 100%.
+- The whole ticks, amounts and weights are exactly the described buffer, memory step, sizes, chances,
+  speeds, average spells and starting states.
+- Each scene on each card gets its own odds, count and chance of the target. The chances of each
+  first delay and of no delay yet are exactly the model's, up to the end of the burst or a certain
+  stall. In the model, a frame is accepted if and only if all of it fits.
+- A table has each of those frames in just one row, with the model's chances for that row. Before
+  rounding, its chances of stalling and of finishing total exactly one. A row ends at the pair's
+  count, and merges only frames that are each below 0.0001%, or with `--exact`, that can't stall.
+- The text of each chance, in a table or under "Reaches", is exact with `--exact`. Otherwise it's
+  rounded up for a stall and down for lasting, by less than 0.0001 percentage points, or is a true
+  `<0.0001%` or `>99.9999%`. Only the impossible is 0%, and only the certain is 100%.
 - Every count up to the advertised one meets the confidence for every scene on every card, and no
   larger count within the burst does.
-- The extra memory is enough for the target for every scene on every card, and no smaller number of
-  steps is. A floating-point estimate only picks where the exact search looks first.
+- The extra memory, in megabytes, is enough for the target for every scene on every card, and no
+  smaller number of steps is. It's zero if and only if the target can already be advertised. A
+  floating-point estimate only picks where the exact search looks first.
 
-Reading the description, refusing its mistakes, converting it to ticks, and laying out and rounding
-the report are only tested. So is the model's meaning: tests compare it with a list of every history,
-and test/reference.py compares whole reports with a separate calculation in megabytes and seconds.
-Arithmetic on machine integers is checked at run time wherever it isn't proved to fit.
+The model itself is proved right at two extremes: a burst always lasts if all of its pictures are
+sure to fit together, and never if they're sure to be more than the buffer can hold and the card can
+write. The proofs trust Stet and the claims of its libraries, and assume nothing else.
+
+Checked on every call, so that a fault stops the program and can't change an answer:
+- No division that should be exact leaves a remainder. The library's greatest common divisor isn't
+  proved, so it's only tested that fractions are in lowest terms.
+- Arithmetic on machine integers fits, wherever that isn't proved.
+
+Only tested:
+- Reading the description's words, numbers and units, and pointing out its mistakes.
+- That a valid description is accepted, up to the limits in NOTES.md.
+- Putting the report together: its headings, names, frame numbers, bars and alignment, which table
+  and which answer goes where, and the text of the numbers in its first line and its last two.
+- That frames which may share a row do, and that a table ends as soon as a stall is certain.
+- The model's meaning between those extremes, which tests compare with a list of every history.
+
+test/reference.py compares every word of 640 reports with a separate calculation in megabytes and
+seconds. They include bursts of up to 40 frames, with rare sizes and rare pauses.
