@@ -127,7 +127,8 @@ Proved, for every description that's accepted:
 
 The model itself is proved right at two extremes: a burst always lasts if all of its pictures are
 sure to fit together, and never if they're sure to be more than the buffer can hold and the card can
-write. The proofs trust Stet and the claims of its libraries, and assume nothing else.
+write. The proofs trust Stet, the claims of its libraries, and that parallel work gives a plain
+loop's result. They assume nothing about this program's own code.
 
 Checked on every call, so that a fault stops the program and can't change an answer:
 - No division that should be exact leaves a remainder. The library's greatest common divisor isn't
