@@ -46,6 +46,13 @@ test "a chance of exactly 0.0001% has a row of its own" {
   ]
 }
 
+test "a row that's half as likely as another has half its bar" {
+  expect table_for(rare_camera(1_000_000), 3, ratio(1, 2), :percentages)[1..3] == [
+    "    1        0.0001%          99.9999%  ###############",
+    "  2-3        0.0002%          99.9997%  ##############################",
+  ]
+}
+
 test "a stall is shown however unlikely it is" {
   camera = rare_camera(1 << 60)
   expect table_for(camera, 2, whole(1), :percentages)[1..]
