@@ -56,12 +56,35 @@ spec fn Style.shows_row(self, line: [Text], row: Row) -> Bool {
   line.size >= 3 and @shows_stall(line[1], row.stall) and @shows_lasting(line[2], row.lasting)
 }
 
+// Whether a line's bar is to 30 marks as `stall` is to `likeliest`, rounded down. If even that is
+// below 0.0001%, or the chances are fractions, there's no bar.
+spec fn Style.shows_bar(self, line: [Text], stall: Fraction, likeliest: Fraction) -> Bool {
+  if self == :fractions or likeliest.top() * 1_000_000 < likeliest.bottom() {
+    return line.size == 3
+  }
+
+  marks = if line.size > 3 { line[3].size } else { 0 }
+  (part, all) = (stall.top() * likeliest.bottom(), likeliest.top() * stall.bottom())
+  marks * all <= 30 * part < (marks + 1) * all
+}
+
+spec fn is_likeliest(stall: Fraction, rows: [Row]) -> Bool {
+  every row in rows {
+    row.stall.top() * stall.bottom() <= stall.top() * row.stall.bottom()
+  }
+}
+
 // Returns the headings, a line for each row, and the chance of finishing the burst.
 fn make_cells(rows: [Row], style: Style) -> List<List<Text>> {
   claim rows.size >= 1 and result.size == rows.size + 2
   claim every index, row in rows { style.shows_row(result[index + 1], row) }
   claim result[rows.size + 1] is [_, finishing]
     and style.shows_lasting(finishing, rows[rows.size - 1].lasting)
+  claim any likeliest in rows {
+    is_likeliest(likeliest.stall, rows) and every index, row in rows {
+      style.shows_bar(result[index + 1], row.stall, likeliest.stall)
+    }
+  }
 
   tallest = rows.map(row => height(row)).max() else panic("a burst has a frame")
   var cells: List<List<Text>> = [["Frame", "First delayed", "None delayed yet"]]

@@ -177,7 +177,7 @@ def row_ranges(pair, own_count, exact):
 
 def table_lines(pair, own_count, exact):
     rows = row_ranges(pair, own_count, exact)
-    tallest = max(sum(pair[first - 1:last]) // MILLIONTH for first, last in rows)
+    likeliest = max(sum(pair[first - 1:last]) for first, last in rows)
     lines = ["Frame First delayed None delayed yet"]
     for first, last in rows:
         stall = sum(pair[first - 1:last])
@@ -187,7 +187,7 @@ def table_lines(pair, own_count, exact):
             str(first) if first == last else f"{first}-{last}",
             chance_text(stall, math.ceil, exact),
             chance_text(1 - sum(pair[:last]), math.floor, exact),
-            "" if exact or tallest == 0 else "#" * (stall // MILLIONTH * 30 // tallest),
+            "" if exact or likeliest < MILLIONTH else "#" * (30 * stall // likeliest),
         ]))
     return lines + [f"none {chance_text(1 - sum(pair), math.floor, exact)}"]
 
