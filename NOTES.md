@@ -28,7 +28,8 @@ SPEC.md is a brief. These choices change the numbers, so the owner should confir
 - Frames that can't stall share a row. Without `--exact`, so do neighbors that are each below 0.0001%.
   A row always ends at the pair's own count, and a table ends once a stall is certain.
 - The likeliest row has a bar of 30 marks, and the others are in proportion, rounded down. So a row
-  with no bar may still have a chance. There are no bars with `--exact`.
+  with no bar may still have a chance. There are no bars with `--exact`, or if every row is below
+  0.0001%.
 - A size may have a chance of 0%, and a card a speed of 0. Every other number has to be more than 0.
 - Two scenes or two cards can't share a name, and only `size` may be repeated.
 - The camera's own lines may come anywhere. Only the first mistake that's found is reported. Lines

@@ -119,6 +119,7 @@ Proved, for every description that's accepted:
 - The text of each chance, in a table or under "Reaches", is exact with `--exact`. Otherwise it's
   rounded up for a stall and down for lasting, by less than 0.0001 percentage points, or is a true
   `<0.0001%` or `>99.9999%`. Only the impossible is 0%, and only the certain is 100%.
+- The length of each bar is in proportion to its row's exact chance, rounded down.
 - Every count up to the advertised one meets the confidence for every scene on every card, and no
   larger count within the burst does.
 - The extra memory, in megabytes, is enough for the target for every scene on every card, and no
@@ -138,7 +139,7 @@ Checked on every call, so that a fault stops the program and can't change an ans
 Only tested:
 - Reading the description's words, numbers and units, and pointing out its mistakes.
 - That a valid description is accepted, up to the limits in NOTES.md.
-- Putting the report together: its headings, names, frame numbers, bars and alignment, which table
+- Putting the report together: its headings, names, frame numbers, marks and alignment, which table
   and which answer goes where, and the text of the numbers in its first line and its last two.
 - That frames which may share a row do, and that a table ends as soon as a stall is certain.
 - The model's meaning between those extremes, which tests compare with a list of every history.

@@ -86,15 +86,29 @@ fn make_cells(rows: [Row], style: Style) -> List<List<Text>> {
     }
   }
 
-  tallest = rows.map(row => height(row)).max() else panic("a burst has a frame")
+  likeliest_stall = rows[find_likeliest(rows)].stall
   var cells: List<List<Text>> = [["Frame", "First delayed", "None delayed yet"]]
-  for row in rows { cells.push(make_line(row, tallest, style)) }
+  for row in rows { cells.push(make_line(row, likeliest_stall, style)) }
   cells.push(["none", style.lasting_text(rows[rows.size - 1].lasting)])
   cells
 }
 
-fn make_line(row: Row, tallest: Int, style: Style) -> List<Text> {
-  claim style.shows_row(result, row)
+fn find_likeliest(rows: [Row]) -> Int {
+  require rows.size >= 1
+  claim 0 <= result < rows.size and is_likeliest(rows[result].stall, rows)
+
+  var found = 0
+  for index, row in rows {
+    invariant 0 <= found < rows.size and is_likeliest(rows[found].stall, rows[..index])
+
+    if row.stall.compare(rows[found].stall) > 0 { found = index }
+  }
+
+  found
+}
+
+fn make_line(row: Row, likeliest: Fraction, style: Style) -> List<Text> {
+  claim style.shows_row(result, row) and style.shows_bar(result, row.stall, likeliest)
 
   var line: List<Text> = [
     if row.first == row.last { "{row.first}" } else { "{row.first}-{row.last}" },
@@ -102,12 +116,22 @@ fn make_line(row: Row, tallest: Int, style: Style) -> List<Text> {
     style.lasting_text(row.lasting),
   ]
 
-  bar = if tallest == 0 { 0 } else { height(row) * longest_bar / tallest }
-  if style == :percentages and bar > 0 { line.push("#".repeat(bar)) }
+  if style == :percentages and not numbers.is_negligible(likeliest) {
+    marks = bar_marks(row.stall, likeliest)
+    if marks > 0 { line.push("#".repeat(marks)) }
+  }
+
   line
 }
 
-fn height(row: Row) -> Int { numbers.millionths(row.stall, rounds_up: false) }
+// It doesn't use `Fraction.div`, since lowest terms are slow to find.
+fn bar_marks(stall: Fraction, likeliest: Fraction) -> Int {
+  part = stall.numerator.mul(likeliest.denominator)
+  all = likeliest.numerator.mul(stall.denominator)
+  division =
+    part.mul(Nat.from_u64(longest_bar)).div_rem(all) else panic("the likeliest row has a chance")
+  Int(division.quotient.to_u64() else panic("no row is likelier than the likeliest"))
+}
 
 // Whether each of the first `count` frames is in just one row, in order.
 spec fn cover_frames(rows: [Row], count: Int) -> Bool {

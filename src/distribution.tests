@@ -31,7 +31,7 @@ fn rare_camera(pictures: Int) -> Camera {
 test "chances too small to show are added up, but not across the pair's count" {
   expect table_for(rare_camera(2_000_000), 11, ratio(999_999, 1_000_000), :percentages) == [
     "Frame  First delayed  None delayed yet",
-    "  1-2       <0.0001%         >99.9999%",
+    "  1-2       <0.0001%         >99.9999%  ######",
     " 3-11        0.0005%          99.9994%  ##############################",
     " none       99.9994%",
   ]
@@ -40,7 +40,7 @@ test "chances too small to show are added up, but not across the pair's count" {
 test "a chance of exactly 0.0001% has a row of its own" {
   expect table_for(rare_camera(1_000_000), 4, ratio(1, 2), :percentages) == [
     "Frame  First delayed  None delayed yet",
-    "    1        0.0001%          99.9999%  ###############",
+    "    1        0.0001%          99.9999%  ##########",
     "  2-4        0.0003%          99.9996%  ##############################",
     " none       99.9996%",
   ]

@@ -31,7 +31,7 @@ pub spec fn is_percent_for(text: [u8], chance: Fraction, rounds_up: Bool) -> Boo
 }
 
 // Returns a chance in millionths, rounded up or down.
-pub fn millionths(chance: Fraction, rounds_up: Bool) -> Int {
+fn millionths(chance: Fraction, rounds_up: Bool) -> Int {
   require chance.numerator.compare(chance.denominator) <= 0
   claim is_rounded(result, chance, rounds_up)
 
