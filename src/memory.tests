@@ -1,3 +1,4 @@
+import ./camera { PictureSize, Scene }
 import ./fraction { ratio, whole }
 import ./samples { OneToThree, SmallCard, SmallScene, even_scene, steady_card }
 
@@ -44,4 +45,15 @@ test "the answer is the one found by adding a step at a time" (
   }
 
   expect extra_steps(camera, step, 6, confidence) == steps
+}
+
+// Each wrong guess costs an exact calculation, which is slow for a long target.
+test "the first guess is right at 100% confidence, however unlikely the worst case is" {
+  sizes: List<PictureSize> = [
+    PictureSize { amount: 1, weight: 999 },
+    PictureSize { amount: 2, weight: 1 },
+  ]
+
+  camera = Camera { ..stuck_camera(0), scenes: [Scene { name: "rare", sizes }] }
+  expect guess_steps(camera, 1, 200, whole(1), max_number) == 400
 }
