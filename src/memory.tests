@@ -1,4 +1,4 @@
-import ./camera { PictureSize, Scene }
+import ./camera { Card, PictureSize, Scene, StateOdds }
 import ./fraction { ratio, whole }
 import ./samples { OneToThree, SmallCard, SmallScene, even_scene, steady_card }
 
@@ -56,4 +56,29 @@ test "the first guess is right at 100% confidence, however unlikely the worst ca
 
   camera = Camera { ..stuck_camera(0), scenes: [Scene { name: "rare", sizes }] }
   expect guess_steps(camera, 1, 200, whole(1), max_number) == 400
+}
+
+const many = 1 << 58
+
+// Keeps the same outcomes possible, but makes a pause very rare unless it's certain.
+fn with_rare_pauses(odds: StateOdds) -> StateOdds {
+  paused = if odds.writing == 0 { many } else { odds.paused }
+  StateOdds { writing: many - paused, paused }
+}
+
+test "the first guess for certainty is right, whichever sizes and pauses are rare" (
+  small_scene: SmallScene,
+  small_card: SmallCard,
+) {
+  var scene = small_scene.scene()
+  scene.sizes[0].weight = many
+  usual = small_card.card()
+  card = Card {
+    ..usual,
+    after_writing: with_rare_pauses(usual.after_writing),
+    after_pausing: with_rare_pauses(usual.after_pausing),
+  }
+
+  camera = Camera { buffer: 0, scenes: [scene], cards: [card] }
+  expect extra_steps(camera, 1, 24, whole(1)) == guess_steps(camera, 1, 24, whole(1), max_number)
 }
