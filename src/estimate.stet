@@ -2,6 +2,10 @@
 // tells the exact search where to look first, so a poor one costs time but changes no answer.
 import ./camera { Amount, Card, Confidence, Count, Scene, StateOdds }
 
+// No outcome that's possible is carried on with less of a chance than this. A float would round the
+// rarest to 0, and they're the ones that decide the memory for a confidence of 100%.
+const least_chance = 1e-250
+
 // The chance of one level of the buffer, by the card's state in the next tick.
 data Chances { writing: F64 = 0.0, paused: F64 = 0.0 }
 
@@ -13,7 +17,8 @@ pub fn allowed_risk(confidence: Confidence) -> F64 {
     else panic("a confidence is from 0 to 1")
 }
 
-// Returns roughly the chance that one of the first `length` frames is delayed.
+// Returns roughly the chance that one of the first `length` frames is delayed. It's 0 only if none
+// can be.
 pub fn risk(scene: Scene, card: Card, buffer: Amount, length: Count) -> F64 {
   var levels = Map<Amount, Chances>(), next = Map<Amount, Chances>(), delayed = 0.0
   spread(edit levels, 0, 1.0, card.first_tick)
@@ -56,7 +61,7 @@ pub fn risk(scene: Scene, card: Card, buffer: Amount, length: Count) -> F64 {
 fn spread(edit levels: Map<Amount, Chances>, level: Amount, chance: F64, odds: StateOdds) {
   if chance == 0.0 { return }
 
-  share = chance / F64(odds.total_weight())
+  share = max(chance, least_chance) / F64(odds.total_weight())
   edit reached = levels.get_or_insert(level, Chances {})
   reached.writing += share * F64(odds.writing)
   reached.paused += share * F64(odds.paused)
