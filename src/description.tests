@@ -127,3 +127,8 @@ test "a count may be 2^60, and no more" {
   expect parse(sample.replace("60", "{1 << 60}")).burst == 1 << 60
   expect complaint("60", "{(1 << 60) + 1}") == "4: burst is too large to count"
 }
+
+test "a card that follows a comment and a lone CR isn't left out" {
+  expect complaint("target 40", "target 40  # A comment.\rcard slower\rspeed 1 MB/s")
+    .starts_with("15: ")
+}
