@@ -132,3 +132,15 @@ test "a card that follows a comment and a lone CR isn't left out" {
   expect complaint("target 40", "target 40  # A comment.\rcard slower\rspeed 1 MB/s")
     .starts_with("15: ")
 }
+
+// These are all the other characters that Unicode says end a line.
+const other_endings: List<Text> = ["\r", "\u{b}", "\u{c}", "\u{85}", "\u{2028}", "\u{2029}"]
+
+test "two lines with any other ending between them are refused, and never read as one" {
+  text = "{sample}\nstarts paused\nmemory-step 64 MB".replace("\n\n", "\n")
+  var lines: List<Text> = text.lines().map(line => line)
+  index = each(0..lines.size - 1)
+  below = lines.remove(index + 1)
+  lines[index].add("{each("", " # A comment.")}{each(other_endings)}{below}")
+  expect refused_line(lines) == index + 1
+}
