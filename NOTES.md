@@ -34,6 +34,8 @@ SPEC.md is a brief. These choices change the numbers, so the owner should confir
 - Two scenes or two cards can't share a name, and only `size` may be repeated.
 - The camera's own lines may come anywhere. Only the first mistake that's found is reported. Lines
   that are unknown, misplaced or repeated are looked for before any value is read.
+- Lines end with LF or CR LF. Any other line ending in the middle of one, such as a lone CR, is
+  refused, even in a comment.
 - A description is refused if a count, an amount in the unit that divides all the amounts, or the
   common denominator of a scene's or a card's chances is above 2^60. That unit is the largest
   that also divides 1 MB.

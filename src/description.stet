@@ -105,6 +105,10 @@ fn split_sections(text: Str) -> List<Section> {
   var sections: List<Section> = [Section { place: :camera, name: "", line: 0 }]
   for index, content in text.lines() {
     line = index + 1
+    if content.trim().chars.any(is_line_ending) {
+      fail Mistake { line, message: "a line has to end with LF or CR LF" }
+    }
+
     words = content.cut('#').0.words().list()
     word = words.first() else continue
     value = words[1..].join(" ")
@@ -125,6 +129,12 @@ fn split_sections(text: Str) -> List<Section> {
   }
 
   sections
+}
+
+// An editor may begin a new line at any of these. What follows one would be lost in a comment or a
+// name, although it looks like a line of its own.
+fn is_line_ending(c: Char) -> Bool {
+  c is '\r' | '\u{b}' | '\u{c}' | '\u{85}' | '\u{2028}' | '\u{2029}'
 }
 
 fn new_section(place: Place, name: Str, line: Int, earlier: [Section]) -> Section {

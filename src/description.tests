@@ -17,7 +17,7 @@ const sample = """
   """
 
 test "every part of a description is read, in megabytes and seconds" {
-  found = parse(sample.replace("\n", each("\n", "\r\n")))
+  found = parse(sample.replace("\n", each("\n", "\r\n", "\r\r\n", "\n\u{c}")))
   expect found.buffer == whole(500) and found.frame_rate == ratio(2997, 100)
   expect (found.ticks_per_frame, found.burst, found.target) == (2, 60, 40)
   expect found.confidence == ratio(199, 200) and found.memory_step == whole(1)
@@ -130,7 +130,7 @@ test "a count may be 2^60, and no more" {
 
 test "a card that follows a comment and a lone CR isn't left out" {
   expect complaint("target 40", "target 40  # A comment.\rcard slower\rspeed 1 MB/s")
-    .starts_with("15: ")
+    == "15: a line has to end with LF or CR LF"
 }
 
 // These are all the other characters that Unicode says end a line.
