@@ -2,15 +2,28 @@
 
 ## Open questions about the spec
 SPEC.md is a brief. These choices change the numbers, so the owner should confirm them.
+- **Should a coarse tick be refused, or get a warning?** Taken as the engineer's choice, down to one
+  tick for a spell. But pauses vary less the fewer ticks they last, and one that averages a tick is
+  always exactly that long, so the count can be far too high. Take a 30 MB buffer at 10 fps, pictures
+  of 5 MB (60%) and 10 MB (40%), and a 150 MB/s card that writes for 10 s and pauses for 100 ms. At
+  99%, it gets all of a 200-frame burst with 1 tick per frame, 98 frames with 2, 45 with 10, and 41
+  with 50. The alternative is to ask for, say, ten ticks in each spell, which takes longer.
 - **How long is a pause?** Taken as random: after each tick the card changes state with a fixed
   chance, set by the average length of its spells of writing and pausing. A card whose pauses all
-  have the same length would have fewer very long ones.
+  have the same length would have fewer very long ones. In a simulation of examples/sports.camera,
+  that raises the count from 34 to 36.
 - **What is the card doing when the burst starts?** Taken as whatever it would be doing at a random
-  moment, unless its description says. The buffer starts empty.
+  moment, unless its description says. The buffer starts empty. The sports camera gets 33 if its
+  cards start paused, and 35 if they start writing.
 - **When is memory freed?** Taken as bit by bit, as the card writes. A camera that holds a whole
-  picture until its last byte is written stalls sooner.
+  picture until its last byte is written stalls sooner. In a simulation, the sports camera's 34
+  frames then have a chance of about 98.9%, and not 99.4%, which just misses its confidence.
 - **Are the sizes in one burst related?** Taken as independent draws from the scene's odds. If
-  large pictures come in runs, list a scene of only large pictures too.
+  large pictures come in runs, list a scene of only large pictures too. The sports camera then gets 26.
+- **Should a calculation that's too large be refused, or approximated?** Taken as always exact, with
+  no limit on time or memory, so sizes that are measured to the kB, or a burst of 100,000 frames, may
+  never get a report (README.md has the times). The alternatives are a limit, or an option that rounds
+  sizes up and speeds down, and gives a cautious answer in place of the exact one.
 
 ## Rules that must always hold
 1. The odds are exact: they're what I'd get by listing every way that a burst can go.
@@ -38,4 +51,4 @@ SPEC.md is a brief. These choices change the numbers, so the owner should confir
   refused, even in a comment.
 - A description is refused if a count, an amount in the unit that divides all the amounts, or the
   common denominator of a scene's or a card's chances is above 2^60. That unit is the largest
-  that also divides 1 MB.
+  that also divides 1 MB, and the limit covers the buffer that the target needs too.

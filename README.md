@@ -63,6 +63,11 @@ count. In each tick that follows a frame, a writing card frees a tick's worth of
 one frees none. The card then changes state, with a chance of the tick's length over the average
 length of its spell. NOTES.md lists the assumptions to confirm.
 
+**The tick is part of the model, and changes the answers.** A pause that averages only a few ticks
+varies less than it would with a finer tick, which can make a burst look much longer. The pocket
+camera's count is 3 with 1 tick per frame, and 2 with 100. Before you print a count, raise
+`ticks-per-frame` until the answers settle.
+
 ## The report
     Bursts of 5 frames at 10 fps, with a buffer of 40 MB
 
@@ -97,7 +102,11 @@ On four cores, examples/sports.camera takes 3 seconds and 70 MB. The time grows 
 levels that the buffer can be at, and with the square of the number of ticks in a burst, since the
 fractions get longer. So it's quickest if the sizes, and what a card writes in a tick, are round
 numbers. That example takes 20 seconds with a burst of 1,000 frames, 50 seconds with 10 ticks per
-frame, and a minute and 750 MB at 29.97 fps.
+frame, a minute with a target of 400 frames, and a minute and 750 MB at 29.97 fps.
+
+There's no limit on time or memory. With four of its sizes given to the kB, that example had no report
+after eight minutes and 3 GB, so round sizes up to whole megabytes. Even the pocket camera takes
+1.5 GB for a burst of 40,000 frames, and four times as much for twice as many.
 
 ## What's proved, and what's tested
 src/model.stet states the model, as a sum over every way that a burst can go, and
@@ -139,7 +148,7 @@ Checked on every call, so that a fault stops the program and can't change an ans
 Only tested:
 - Reading the description's words, numbers and units, and pointing out its mistakes.
 - That a valid description is accepted, up to the limits in NOTES.md.
-- Putting the report together: its headings, names, frame numbers, marks and alignment, which table
+- Putting the report together: its headings, names, frame numbers and alignment, which table
   and which answer goes where, and the text of the numbers in its first line and its last two.
 - That frames which may share a row do, and that a table ends as soon as a stall is certain.
 - The model's meaning between those extremes, which tests compare with a list of every history.
