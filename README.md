@@ -61,12 +61,30 @@ The buffer starts empty. When a frame is due, its size is drawn from the scene's
 accepted only if all of it fits. The first that doesn't fit is the first delayed frame, and ends the
 count. In each tick that follows a frame, a writing card frees a tick's worth of memory and a paused
 one frees none. The card then changes state, with a chance of the tick's length over the average
-length of its spell. NOTES.md lists the assumptions to confirm.
+length of its spell.
 
 **The tick is part of the model, and changes the answers.** A pause that averages only a few ticks
 varies less than it would with a finer tick, which can make a burst look much longer. The pocket
 camera's count is 3 with 1 tick per frame, and 2 with 100. Before you print a count, raise
 `ticks-per-frame` until the answers settle.
+
+Take a 30 MB buffer at 10 fps, pictures of 5 MB (60%) and 10 MB (40%), and a 150 MB/s card that
+writes for 10 s and pauses for 100 ms. At 99%, it gets all of a 200-frame burst with 1 tick per
+frame, 98 frames with 2, 45 with 10, and 41 with 50.
+
+### What the assumptions cost
+examples/sports.camera gets 34 frames. A real camera may differ from the model in these ways.
+- **Pauses have random lengths.** A card whose pauses all have the same length has fewer very long
+  ones. In a simulation, that raises the count to 36.
+- **A card starts as it would be at a random moment,** unless its description says. The count is 33
+  if the cards start paused, and 35 if they start writing.
+- **Memory is freed bit by bit.** A camera that holds a whole picture until its last byte is written
+  stalls sooner. In a simulation, the 34 frames then have a chance of about 98.9%, and not 99.4%,
+  which just misses the confidence.
+- **Sizes are drawn independently.** If large pictures come in runs, list a scene of only large
+  pictures too. The count is then 26.
+
+Nothing is approximated, and "Time and memory" below says what that costs.
 
 ## The report
     Bursts of 5 frames at 10 fps, with a buffer of 40 MB
