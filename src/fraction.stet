@@ -95,6 +95,15 @@ pub fn Fraction.div(self, divisor: Fraction) -> Fraction {
   @mul(Fraction { numerator: divisor.denominator, denominator: divisor.numerator })
 }
 
+// Returns the least whole number that's no less than this.
+pub fn Fraction.rounded_up(self) -> Nat {
+  claim (result.value() - 1) * @bottom() < @top() <= result.value() * @bottom()
+
+  division = @numerator.div_rem(@denominator) else panic("a denominator isn't zero")
+  if division.remainder.is_zero() { return division.quotient }
+  division.quotient.add(Nat.from_u64(1))
+}
+
 // Returns the same value in lowest terms.
 pub fn Fraction.reduced(self) -> Fraction {
   claim result.equals(@top(), @bottom())
