@@ -70,7 +70,9 @@ camera's count is 3 with 1 tick per frame, and 2 with 100. Before you print a co
 
 Take a 30 MB buffer at 10 fps, pictures of 5 MB (60%) and 10 MB (40%), and a 150 MB/s card that
 writes for 10 s and pauses for 100 ms. At 99%, it gets all of a 200-frame burst with 1 tick per
-frame, 98 frames with 2, 45 with 10, and 41 with 50.
+frame, 98 frames with 2, and 45 with 10, where the report's caution about the tick ends. **A report
+with no caution can still fall with a finer tick,** as this one does from 45 frames to 41 at 50 ticks
+per frame.
 
 ### What the assumptions cost
 examples/sports.camera gets 34 frames. A real camera may differ from the model in these ways.
@@ -109,11 +111,18 @@ Nothing is approximated, and "Time and memory" below says what that costs.
     Advertised count at 90% confidence: 3 frames
     Extra memory to advertise 4 frames: 10 MB, for a buffer of 50 MB
 
+    Caution: card budget has a spell that averages fewer than 10 ticks
+    Bursts may be shorter than shown, so raise ticks-per-frame to 5 or more
+
 "First delayed" is the chance that the first delayed frame is in that row, and `none` is the chance
 of finishing the burst. With `--exact`, that column totals exactly one. Percentages are rounded
 toward caution, up for a stall and down for lasting, and only the impossible is 0%. "Count" is what
 that scene and card would support alone, and "Reaches" is their chance of the target with today's
 buffer.
+
+The caution names each coarse card, which is one whose `writes-for` or `pauses-for` is less than 10
+ticks, and gives the least `ticks-per-frame` that leaves none. It changes no answer, and the exit
+code is still 0. Both example cameras get one.
 
 ## Time and memory
 On four cores, examples/sports.camera takes 3 seconds and 70 MB. The time grows with the number of
@@ -171,5 +180,5 @@ Only tested:
 - That frames which may share a row do, and that a table ends as soon as a stall is certain.
 - The model's meaning between those extremes, which tests compare with a list of every history.
 
-test/reference.py compares every word of 640 reports with a separate calculation in megabytes and
+test/reference.py compares every word of 720 reports with a separate calculation in megabytes and
 seconds. They include bursts of up to 40 frames, with rare sizes and rare pauses.

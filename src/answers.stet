@@ -1,5 +1,6 @@
 // Works out everything that a report says, from a description.
 import ./advertised { Rating }
+import ./caution { Caution }
 import ./conversion
 import ./description { Description }
 import ./fraction { Fraction, whole }
@@ -12,6 +13,7 @@ pub data Answers {
   extra_steps: Int,
   extra_megabytes: Fraction,
   total_megabytes: Fraction,  // This is the buffer, with the extra memory added.
+  caution: Caution?,
 }
 
 pub fn work_out(given: Description) -> Answers {
@@ -42,7 +44,14 @@ pub fn work_out(given: Description) -> Answers {
   proof memory.none_needed(
     extra_steps, planned.camera, planned.memory_step, given.target, given.confidence,
   )
-  Answers { planned, rating, extra_steps, extra_megabytes, total_megabytes }
+  Answers {
+    planned,
+    rating,
+    extra_steps,
+    extra_megabytes,
+    total_megabytes,
+    caution: caution.find(given),
+  }
 }
 
 // Whether the megabytes are the fewest steps that are enough for the target.

@@ -34,7 +34,11 @@ test "--exact prints fractions" with scenarios {
   })
 }
 
-fn answers(result: CommandResult) -> Text { result.stdout.lines().last_items(2).join("\n") }
+// Returns the two lines that come before the pocket camera's caution.
+fn answers(result: CommandResult) -> Text {
+  (above, _) = result.stdout.cut_text("\nCaution: ")
+  above.lines().last_items(2).join("\n")
+}
 
 test "a camera that finishes the burst needs no more memory" with scenarios {
   with_tool(() => {

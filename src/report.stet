@@ -3,6 +3,7 @@ import unicode
 import ./advertised { Outlook, Rating }
 import ./answers { Answers }
 import ./camera { Count }
+import ./caution { Caution, enough_ticks }
 import ./description { Description }
 import ./distribution { Style }
 import ./fraction { Fraction, whole }
@@ -27,6 +28,7 @@ pub fn write(text: Str, style: Style) -> Text {
   report.add("\n{unicode.format_table(summary, [:left, :left, :right, align])}\n")
   report.add(count_line(given, found.rating))
   report.add(memory_line(given, found))
+  if found.caution is some(coarse) { report.add("\n{caution_lines(coarse).join("")}") }
   report
 }
 
@@ -59,6 +61,16 @@ fn memory_line(given: Description, found: Answers) -> Text {
   }
 
   "Extra memory to advertise {frames(given.target)}: {answer}\n"
+}
+
+fn caution_lines(found: Caution) -> List<Text> {
+  var lines = found.coarse_cards.map(name => {
+    "Caution: card {name} has a spell that averages fewer than {enough_ticks} ticks\n"
+  })
+
+  advice = "raise ticks-per-frame to {found.ticks_per_frame} or more"
+  lines.push("Bursts may be shorter than shown, so {advice}\n")
+  lines
 }
 
 fn frames(count: Int) -> Text { count.with_noun("frame", "frames") }

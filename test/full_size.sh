@@ -11,11 +11,32 @@ expect_line() {
 "$PROGRAM" "$examples/sports.camera" > out
 expect_line 'Advertised count at 99% confidence: 34 frames'
 expect_line 'Extra memory to advertise 100 frames: 1679 MB, for a buffer of 2679 MB'
+expect_line 'Caution: card fast has a spell that averages fewer than 10 ticks'
+expect_line 'Bursts may be shorter than shown, so raise ticks-per-frame to 5 or more'
 
 # Certainty needs room for 100 of the largest pictures, with a card that never gets to write.
 sed 's/^confidence .*/confidence 100%/' "$examples/sports.camera" | "$PROGRAM" - > out
 expect_line 'Advertised count at 100% confidence: 25 frames'
 expect_line 'Extra memory to advertise 100 frames: 3000 MB, for a buffer of 4000 MB'
+
+# This camera gets its whole burst with 1 tick per frame, and a caution that suggests 10.
+"$PROGRAM" - > out <<'END'
+buffer 30 MB
+frame-rate 10 fps
+ticks-per-frame 10
+burst 200 frames
+confidence 99%
+target 100 frames
+scene street
+  size 5 MB 60%
+  size 10 MB 40%
+card quick
+  speed 150 MB/s
+  writes-for 10 s
+  pauses-for 100 ms
+END
+expect_line 'Advertised count at 99% confidence: 45 frames'
+if grep Caution out; then exit 1; fi
 
 # A long burst, whose fractions have thousands of digits.
 sed 's/^burst .*/burst 5000/' "$examples/pocket.camera" | "$PROGRAM" - > out

@@ -19,3 +19,6 @@ detailed  budget      3   78.1250%
 
 Advertised count at 90% confidence: 3 frames
 Extra memory to advertise 4 frames: 10 MB, for a buffer of 50 MB
+
+Caution: card budget has a spell that averages fewer than 10 ticks
+Bursts may be shorter than shown, so raise ticks-per-frame to 5 or more

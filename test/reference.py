@@ -4,6 +4,7 @@
 It goes all the way from a description's text to every word of the report, so it covers the reading
 and the layout, which the proofs leave out.
 """
+import itertools
 import math
 import os
 import random
@@ -75,6 +76,14 @@ def rare_camera(rng):
         scenes=[scene() for _ in range(rng.randint(1, 2))],
         cards=[card() for _ in range(rng.randint(1, 2))],
     )
+
+
+def borderline_camera(rng):
+    """Returns a camera with a short burst, whose spells last for about 10 ticks."""
+    camera = short_camera(rng)
+    for card in camera.cards:
+        card.spells = [camera.tick * rng.choice([Fraction(99, 10), 10, 10, 11]) for _ in range(2)]
+    return camera
 
 
 def describe(camera):
@@ -192,6 +201,26 @@ def table_lines(pair, own_count, exact):
     return lines + [f"none {chance_text(1 - sum(pair), math.floor, exact)}"]
 
 
+def coarse_cards(camera, ticks):
+    return [
+        index for index, card in enumerate(camera.cards)
+        if card.spells and min(card.spells) * camera.rate * ticks < 10
+    ]
+
+
+def caution_lines(camera):
+    coarse = coarse_cards(camera, camera.ticks)
+    seen[f"{len(coarse)} of {len(camera.cards)} cards are coarse"] += 1
+    if not coarse:
+        return []
+    least = next(ticks for ticks in itertools.count(1) if not coarse_cards(camera, ticks))
+    return [
+        "",
+        *(f"Caution: card c{at} has a spell that averages fewer than 10 ticks" for at in coarse),
+        f"Bursts may be shorter than shown, so raise ticks-per-frame to {least} or more",
+    ]
+
+
 def report_lines(camera, pairs, extra, exact):
     lines = [
         f"Bursts of {frames_text(camera.burst)} at {decimal_text(camera.rate)} fps, "
@@ -212,6 +241,7 @@ def report_lines(camera, pairs, extra, exact):
         f"Advertised count at {decimal_text(camera.confidence * 100)}% confidence: "
         + frames_text(advertised) + (", which is the whole burst" * (advertised == camera.burst)),
         f"Extra memory to advertise {frames_text(camera.target)}: {memory if extra else 'none'}",
+        *caution_lines(camera),
     ]
 
 
@@ -236,14 +266,15 @@ def check(camera):
         command = [os.environ["PROGRAM"], *options, "-"]
         lines = subprocess.check_output(command, input=describe(camera), text=True).splitlines()
         if extra is None:
-            extra = checked_extra_memory(camera, lines[-1])
+            [line] = [line for line in lines if line.startswith("Extra memory")]
+            extra = checked_extra_memory(camera, line)
         expected = report_lines(camera, pairs, extra, exact=bool(options))
         assert len(lines) == len(expected), (lines, expected)
         for line, wanted in zip(lines, expected):
             assert line.split() == wanted.split(), (line, wanted)
 
 
-for make_camera, cameras in (short_camera, 200), (rare_camera, 120):
+for make_camera, cameras in (short_camera, 200), (rare_camera, 120), (borderline_camera, 40):
     for seed in range(cameras):
         camera = make_camera(random.Random(seed))
         try:
@@ -258,5 +289,6 @@ for case in [
     "a table ends early",
     "a stall is nearly impossible", "a stall is nearly certain",
     "lasting is nearly impossible", "lasting is nearly certain",
+    "0 of 2 cards are coarse", "1 of 2 cards are coarse", "2 of 2 cards are coarse",
 ]:
     assert seen[case] >= 3, (case, seen)
