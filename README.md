@@ -138,8 +138,9 @@ after eight minutes and 3 GB, so round sizes up to whole megabytes. Even the poc
 ## What's proved, and what's tested
 src/model.stet states the model, as a sum over every way that a burst can go, and
 src/conversion.stet states how its whole numbers stand for megabytes, seconds and chances. The proofs
-begin once the description has been read, and end at the answers and the text of each chance. They're
-about calculations that finish, and don't rule out one that crashes or runs out of time or memory.
+begin once the description has been read, and end at the answers and the text of each chance and of
+the caution. They're about calculations that finish, and don't rule out one that crashes or runs out
+of time or memory.
 
 Proved, for every description that's accepted:
 - It has a scene and a card, each scene's chances total exactly one, the target is within the burst,
@@ -161,6 +162,12 @@ Proved, for every description that's accepted:
 - The extra memory, in megabytes, is enough for the target for every scene on every card, and no
   smaller number of steps is. It's zero if and only if the target can already be advertised. A
   floating-point estimate only picks where the exact search looks first.
+- There's a caution if and only if a card is coarse. Its lines name every coarse card and no other,
+  in order. The `ticks-per-frame` in its last line leaves no card coarse, nor does any larger one,
+  and every smaller one leaves at least one. The odds, counts and memory above are proved right
+  with a caution or without.
+- If there's no caution, no spell in the calculation has more than 1 chance in 10 of ending after a
+  tick.
 
 The model itself is proved right at two extremes: a burst always lasts if all of its pictures are
 sure to fit together, and never if they're sure to be more than the buffer can hold and the card can
@@ -176,7 +183,8 @@ Only tested:
 - Reading the description's words, numbers and units, and pointing out its mistakes.
 - That a valid description is accepted, up to the limits in NOTES.md.
 - Putting the report together: its headings, names, frame numbers and alignment, which table
-  and which answer goes where, and the text of the numbers in its first line and its last two.
+  and which answer goes where, and the text of the numbers in its first line and in those on the
+  advertised count and the extra memory. That includes adding the caution's lines at the end.
 - That frames which may share a row do, and that a table ends as soon as a stall is certain.
 - The model's meaning between those extremes, which tests compare with a list of every history.
 

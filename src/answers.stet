@@ -24,6 +24,12 @@ pub fn work_out(given: Description) -> Answers {
   }
 
   claim if succeeds { result.has_memory_for(given) }
+  claim if succeeds { caution.is_caution_for(result.caution, given) }
+
+  // Odds that come with no caution were never worked out from a spell of just a few ticks.
+  claim if succeeds and result.caution is none {
+    every card in result.planned.camera.cards { caution.has_long_spells(card) }
+  }
 
   // Nobody is told to buy memory for a count that they can already advertise, or that they need
   // none for one that they can't.
@@ -44,14 +50,9 @@ pub fn work_out(given: Description) -> Answers {
   proof memory.none_needed(
     extra_steps, planned.camera, planned.memory_step, given.target, given.confidence,
   )
-  Answers {
-    planned,
-    rating,
-    extra_steps,
-    extra_megabytes,
-    total_megabytes,
-    caution: caution.find(given),
-  }
+  found = caution.find(given)
+  proof caution.none_is_safe(found, given, planned)
+  Answers { planned, rating, extra_steps, extra_megabytes, total_megabytes, caution: found }
 }
 
 // Whether the megabytes are the fewest steps that are enough for the target.

@@ -64,6 +64,16 @@ fn memory_line(given: Description, found: Answers) -> Text {
 }
 
 fn caution_lines(found: Caution) -> List<Text> {
+  claim result.size == found.coarse_cards.size + 1
+  claim every index, name in found.coarse_cards {
+    result[index] == "Caution: card {name} has a spell that averages fewer than 10 ticks\n"
+  }
+
+  claim result[result.size - 1]
+    == "Bursts may be shorter than shown, so raise ticks-per-frame to "
+      + decimal(found.ticks_per_frame.value())
+      + " or more\n"
+
   var lines = found.coarse_cards.map(name => {
     "Caution: card {name} has a spell that averages fewer than {enough_ticks} ticks\n"
   })
