@@ -144,3 +144,109 @@ test "two lines with any other ending between them are refused, and never read a
   lines[index].add("{each("", " # A comment.")}{each(other_endings)}{below}")
   expect refused_line(lines) == index + 1
 }
+
+// This has every kind of line, with no blank ones. Each card has all of a card's lines.
+const complete = """
+  buffer 40 MB
+  frame-rate 12 fps
+  ticks-per-frame 1
+  burst 5
+  confidence 90%
+  target 4
+  memory-step 2 MB
+  scene plain
+  size 20 MB 100%
+  card budget
+  speed 200 MB/s
+  writes-for 10 s
+  pauses-for 1 s
+  starts writing
+  scene detailed
+  size 10 MB 50%
+  size 30 MB 50%
+  card fast
+  starts either
+  pauses-for 2 s
+  writes-for 20 s
+  speed 400 MB/s
+  """
+
+fn complete_lines() -> List<Text> { complete.lines().map(line => line) }
+
+fn first_word(line: Str) -> Str { line.cut(' ').0 }
+
+// Returns "scene" or "card" for the heading that a line at this position is under.
+fn heading_above(lines: [Text], position: Int) -> Text? {
+  lines[..position].map(line => "{first_word(line)}").last_where(word => word is "scene" | "card")
+}
+
+// Returns the heading that README.md says a line has to be under, or none for the camera's own.
+table heading_for(word: Str) -> Text? {
+  "size" => "scene"
+  "speed" or "writes-for" or "pauses-for" or "starts" => "card"
+  else   => none
+}
+
+fn outcome(lines: [Text]) -> Text {
+  _ = parse(lines.join("\n")) catch e { return "{e.line else 0}: {e.message}" }
+  "accepted"
+}
+
+test "a card's second speed is refused" {
+  text = """
+    buffer 40 MB
+    frame-rate 10 fps
+    ticks-per-frame 1
+    burst 5
+    confidence 90%
+    target 4
+    scene plain
+      size 20 MB 100%
+    card budget
+      speed 200 MB/s
+      writes-for 10 s
+      pauses-for 1 s
+      starts writing
+      speed 50 MB/s
+    """
+  expect parse(text) fails Mistake { line: 14, message: "speed was already given, on line 10" }
+}
+
+test "one more line of any kind, anywhere, is refused unless it's a size under a scene" {
+  var lines = complete_lines()
+  (word, position) = (each(Key.all).word, each(0..=lines.size))
+  needed = heading_for(word)
+  is_misplaced = needed is not none and needed != heading_above(lines, position)
+
+  // A card's line repeats the one under its own heading, and the camera's repeats the only one.
+  heading = lines[..position].find_last_where(line => line.starts_with("card ")) else 0
+  start = if needed == "card" { heading } else { 0 }
+  twin = start + (lines[start..].find_where(line => first_word(line) == word) else panic("a twin"))
+
+  if word == "size" {
+    lines.insert(position, "size 1 MB 0%")
+  } else {
+    lines.insert(position, each(lines[twin], "{word} 7"))
+  }
+
+  (first, second) = if twin < position {
+    (twin + 1, position + 1)
+  } else {
+    (position + 1, twin + 2)
+  }
+
+  expect outcome(lines)
+    == if is_misplaced and needed is some(place) {
+      "{position + 1}: {word} belongs under a {place}"
+    } else if word == "size" {
+      "accepted"
+    } else {
+      "{second}: {word} was already given, on line {first}"
+    }
+}
+
+test "a size that's given twice counts twice" {
+  found = parse(complete.replace("size 30 MB", "size 10 MB"))
+  half = PictureSize { megabytes: whole(10), chance: ratio(1, 2) }
+  expect found.scenes[1].sizes == [half, half]
+}
