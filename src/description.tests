@@ -250,3 +250,59 @@ test "a size that's given twice counts twice" {
   half = PictureSize { megabytes: whole(10), chance: ratio(1, 2) }
   expect found.scenes[1].sizes == [half, half]
 }
+
+// The camera's own lines and a scene, which take up lines 1 to 8.
+const no_cards = """
+  buffer 40 MB
+  frame-rate 10 fps
+  ticks-per-frame 1
+  burst 5
+  confidence 90%
+  target 4
+  scene plain
+    size 20 MB 100%
+  """
+
+test "a card with just a speed and a start is refused" {
+  expect outcome([no_cards, "card budget", "  speed 100 MB/s", "  starts paused"])
+    == `9: card "budget" needs a line such as "writes-for 2 s"`
+}
+
+test "a card has a speed alone, or both spells too and perhaps a start, in any order" {
+  (speed, start) = (each(0, 100), each(Start.all))
+  var unused: List<Text> = [
+    "speed {speed} MB/s",
+    "writes-for 3 s",
+    "pauses-for 1 s",
+    "starts {start.name}",
+  ]
+  var lines: List<Text> = [no_cards, "card a"]
+  for _ in 0..each(0..=4) { lines.push(unused.remove(each(0..unused.size))) }
+
+  missing = unused.map(line => "{first_word(line)}").join(" ")
+  pausing = Pausing { writes_for: whole(3), pauses_for: whole(1), start }
+  expected: Pausing? = match missing {
+    "" => pausing
+    "starts" => Pausing { ..pausing, start: :either }
+    "writes-for pauses-for starts" => none
+    else => {
+      expect outcome(lines)
+        .starts_with("9: card \"a\" needs a line such as \"{first_word(missing)} ")
+      return
+    }
+  }
+
+  expect parse(lines.join("\n")).cards
+    == [Card { name: "a", line: 9, speed: whole(u64(speed)), pausing: expected }]
+}
+
+test "only memory-step and starts may be left out" {
+  var lines = complete_lines()
+  removed = lines.remove(each(0..lines.size))
+  match first_word(removed) {
+    "memory-step" | "starts" => expect outcome(lines) == "accepted"
+    "scene" | "card" => expect outcome(lines).contains(" belongs under a ")
+    "size" if removed.ends_with("50%") => expect outcome(lines).ends_with("total 1/2, and not 1")
+    else => expect outcome(lines).contains(" needs a line such as \"{first_word(removed)} ")
+  }
+}
