@@ -306,3 +306,33 @@ test "only memory-step and starts may be left out" {
     else => expect outcome(lines).contains(" needs a line such as \"{first_word(removed)} ")
   }
 }
+
+test "a scene and a card may both be called studio" {
+  found = parse("{no_cards.replace("plain", "studio")}\ncard studio\n  speed 100 MB/s")
+  expect found.scenes.map(scene => scene.name) == ["studio"]
+  expect found.cards.map(card => card.name) == ["studio"]
+}
+
+test "a name is refused just when an earlier heading of the same kind has the same words" {
+  var lines = complete_lines(), headings = Map<Text, Int>()
+  for _ in 0..3 {
+    (kind, body) = each(("scene", "size 1 MB 1"), ("card", "speed 1 MB/s"))
+    name = each("studio", "Studio", "studio 2", "studio \t 2")
+    lines.push("{kind} {name}")
+    line = lines.size
+    lines.push(body)
+
+    heading = "{kind} \"{name.replace(" \t ", " ")}\""
+    if headings.get(heading) is some(first) {
+      expect outcome(lines) == "{line}: {heading} was already given, on line {first}"
+      return
+    }
+
+    headings[heading] = line
+    expect outcome(lines) == "accepted"
+  }
+}
+
+test "a scene needs a printable name, as a card does" {
+  expect complaint("plain sky", each("", "\u{1b}[2J")) == "7: a scene needs a printable name"
+}
