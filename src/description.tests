@@ -336,3 +336,49 @@ test "a name is refused just when an earlier heading of the same kind has the sa
 test "a scene needs a printable name, as a card does" {
   expect complaint("plain sky", each("", "\u{1b}[2J")) == "7: a scene needs a printable name"
 }
+
+// Every unit of every kind of line, no unit at all, and some near misses.
+const units: List<Text> = [
+  "kB", "MB", "GB", "kB/s", "MB/s", "GB/s", "ms", "s", "fps", "frames", "frame", "%", "", "KB",
+  "mb", "MiB", "B", "Mb/s", "/s", "S", "min", "Hz", "ticks",
+]
+
+table units_for(word: Str) -> List<Text> {
+  "buffer" or "memory-step" or "size" => ["kB", "MB", "GB"]
+  "speed"                             => ["kB/s", "MB/s", "GB/s"]
+  "writes-for" or "pauses-for"        => ["ms", "s"]
+  "frame-rate"                        => ["fps"]
+  "burst" or "target"                 => ["frames", "frame", ""]
+  "confidence"                        => ["%", ""]
+  "ticks-per-frame"                   => [""]
+  else                                => []
+}
+
+test "each line takes its own units and no others, and only a speed may be 0" {
+  var lines = complete_lines()
+  lines[5] = "target 1"  // A burst of 1 has to allow it.
+  word = each(Key.all).word
+  if word == "starts" { return }
+
+  index = lines.find_where(line => first_word(line) == word) else panic("every kind is there")
+  (number, unit) = (each(0, 1), each(units))
+  lines[index] = "{word} {number} {unit}{if word == "size" { " 100%" } else { "" }}"
+  if not units_for(word).has(unit) {
+    expect outcome(lines).starts_with("{index + 1}: {word} should be written as in ")
+  } else if number == 0 and word != "speed" {
+    expect outcome(lines) == "{index + 1}: {word} has to be more than 0"
+  } else {
+    expect outcome(lines) == "accepted"
+  }
+}
+
+test "a word in capitals, or a heading for the camera, isn't guessed at" {
+  var lines = complete_lines()
+  index = each(0..lines.size)
+  lines[index] = each(lines[index].upper_ascii(), "camera pocket")
+  expect outcome(lines).starts_with("{index + 1}: \"{first_word(lines[index])}\" isn't one of ")
+}
+
+test "a start in capitals isn't guessed at" {
+  expect complaint("ms", "ms\nstarts Paused") == "15: starts has to be writing, paused or either"
+}
