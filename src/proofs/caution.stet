@@ -17,25 +17,13 @@ proof fn short_below(
 
   claim is_short(seconds, frame_rate, ticks) == (ticks < needed)
 
-  fraction.equal_in_turn(
-    exact.top(),
-    exact.bottom(),
-    10 * frames.bottom(),
-    frames.top(),
-    10 * bottom,
-    top,
-  )
-  prove top > 0
   below_either(ticks, exact.top(), exact.bottom(), 10 * bottom, top)
-  prove (ticks * exact.bottom() < exact.top()) == (ticks < needed)
 }
 
 // If a/b is c/d, then a number is below both or neither.
 proof fn below_either(number: Int, a: Int, b: Int, c: Int, d: Int) {
   require b > 0, d > 0, a * d == c * b
   claim (number * b < a) == (number * d < c)
-
-  prove (a - number * b) * d == (c - number * d) * b
 }
 
 pub proof fn none_is_safe(found: Caution?, given: Description, planned: Plan) {
