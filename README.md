@@ -71,8 +71,8 @@ camera's count is 3 with 1 tick per frame, and 2 with 100. Before you print a co
 Take a 30 MB buffer at 10 fps, pictures of 5 MB (60%) and 10 MB (40%), and a 150 MB/s card that
 writes for 10 s and pauses for 100 ms. At 99%, it gets all of a 200-frame burst with 1 tick per
 frame, 98 frames with 2, and 45 with 10, where the report's caution about the tick ends. **A report
-with no caution can still fall with a finer tick,** as this one does from 45 frames to 41 at 50 ticks
-per frame.
+with no caution can still fall with a finer tick,** as this one does from 45 frames to 41 at 50
+ticks per frame.
 
 ### What the assumptions cost
 examples/sports.camera gets 34 frames. A real camera may differ from the model in these ways.
@@ -122,7 +122,8 @@ buffer.
 
 The caution names each coarse card, which is one whose `writes-for` or `pauses-for` is less than 10
 ticks, and gives the least `ticks-per-frame` that leaves none. It changes no answer, and the exit
-code is still 0. Both example cameras get one.
+code is still 0. Both example cameras get one. With the 5 ticks per frame that it suggests, the
+sports camera keeps its 34 frames, but its target needs 1684 MB more, and not 1679.
 
 ## Time and memory
 On four cores, examples/sports.camera takes 3 seconds and 70 MB. The time grows with the number of
@@ -162,10 +163,10 @@ Proved, for every description that's accepted:
 - The extra memory, in megabytes, is enough for the target for every scene on every card, and no
   smaller number of steps is. It's zero if and only if the target can already be advertised. A
   floating-point estimate only picks where the exact search looks first.
-- There's a caution if and only if a card is coarse. Its lines name every coarse card and no other,
+- A caution is made if and only if a card is coarse. Its lines name every coarse card and no other,
   in order. The `ticks-per-frame` in its last line leaves no card coarse, nor does any larger one,
   and every smaller one leaves at least one. The odds, counts and memory above are proved right
-  with a caution or without.
+  with a caution or without. Adding it to the end of the report is only tested.
 - If there's no caution, no spell in the calculation has more than 1 chance in 10 of ending after a
   tick.
 
@@ -180,13 +181,16 @@ Checked on every call, so that a fault stops the program and can't change an ans
 - Arithmetic on machine integers fits, wherever that isn't proved.
 
 Only tested:
-- Reading the description's words, numbers and units, and pointing out its mistakes.
+- Reading the description's words, numbers and units, and pointing out its mistakes. The tests try
+  each kind of line repeated, misplaced, left out and with every unit, every choice of a card's
+  lines, and names that are the same or nearly so.
 - That a valid description is accepted, up to the limits in NOTES.md.
 - Putting the report together: its headings, names, frame numbers and alignment, which table
   and which answer goes where, and the text of the numbers in its first line and in those on the
-  advertised count and the extra memory. That includes adding the caution's lines at the end.
+  advertised count and the extra memory.
 - That frames which may share a row do, and that a table ends as soon as a stall is certain.
 - The model's meaning between those extremes, which tests compare with a list of every history.
 
 test/reference.py compares every word of 720 reports with a separate calculation in megabytes and
-seconds. They include bursts of up to 40 frames, with rare sizes and rare pauses.
+seconds. They include bursts of up to 40 frames, with rare sizes and rare pauses, and spells on both
+sides of 10 ticks. slow/fine_tick.sh, which the gate doesn't run, checks the 41 frames above.

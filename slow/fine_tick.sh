@@ -1,6 +1,7 @@
 #!/bin/sh
-# Shows that a count with no caution can still fall with a finer tick, as README.md says. This camera
-# gets 45 frames with 10 ticks per frame. It takes two minutes, so run it by hand:
+# Shows that a count with no caution can still fall with a finer tick, as README.md says. This
+# camera gets 45 frames with 10 ticks per frame. It takes two minutes among the gate's scripts, so
+# run it by hand, on a release, where it takes about 20 seconds:
 #
 #     PROGRAM=out/stutter slow/fine_tick.sh
 set -eu
