@@ -4,7 +4,8 @@
 None.
 
 ## Rules that must always hold
-1. The odds are exact: they're what I'd get by listing every way that a burst can go.
+1. The odds are exact: they're what I'd get by listing every way that a burst can go. With a grain,
+   that's the rounded-up burst, and rules 2 to 5 are about it too.
 2. A frame is accepted only if all of it fits in the buffer, and always if it does.
 3. The chances of stalling at each frame and of finishing the burst total exactly one.
 4. The advertised count meets my confidence for every scene on every card, and no larger count does.
@@ -14,6 +15,9 @@ None.
 8. A report cautions about every coarse card and no other. The `ticks-per-frame` that it suggests
    leaves no card coarse, and no smaller one does.
 9. The caution changes none of the odds, counts or amounts of memory.
+10. A grain never makes a burst look safer. No chance of lasting is higher than without it, and the
+    counts and extra memory that I'd get without it lie within the report's ranges.
+11. A description with no grain is never approximated.
 
 ## Other rules
 The owner has settled the first five, and README.md says what each costs.
@@ -21,7 +25,13 @@ The owner has settled the first five, and README.md says what each costs.
 - A card starts as it would be at a random moment, unless its description says.
 - Memory is freed bit by bit, as the card writes.
 - Sizes are drawn independently, from the scene's odds.
-- There's no limit on time or memory, and the program never approximates a description unasked.
+- There's no limit on time or memory, and the program approximates only if it's given a `grain`.
+- A grain rounds two amounts: each picture's size, and what the buffer holds when a frame is due,
+  before the frame is tried. It rounds nothing else. The report is about the burst that rounds them
+  up, apart from "At most" and one end of each range, which are about the one that rounds them down.
+- A report with a grain has its extra line, column and ranges even if the grain changes nothing.
+- A scene has `size` lines or `shot` lines. One with both is refused at the first line of the second
+  kind, even if that's a size with a chance of 0%.
 - A card is coarse if its `writes-for` or its `pauses-for` is less than 10 ticks. Exactly 10 isn't
   coarse, nor is a card that never pauses. Its speed and its start make no difference. A spell of
   less than one tick is refused.
@@ -40,11 +50,13 @@ The owner has settled the first five, and README.md says what each costs.
   0.0001%.
 - A size may have a chance of 0%, and a card a speed of 0. Every other number has to be more than 0.
 - Two scenes or two cards can't share a name, but a scene may share one with a card.
-- Only `size` may be repeated. A card with `starts` but no spells is refused.
+- Only `size` and `shot` may be repeated. A card with `starts` but no spells is refused.
 - The camera's own lines may come anywhere. Only the first mistake that's found is reported. Lines
-  that are unknown, misplaced or repeated are looked for before any value is read.
+  that are unknown, misplaced, repeated or of a scene's second kind are looked for before any value
+  is read.
 - Lines end with LF or CR LF. Any other line ending in the middle of one, such as a lone CR, is
   refused, even in a comment.
 - A description is refused if a count, an amount in the unit that divides all the amounts, or the
   common denominator of a scene's or a card's chances is above 2^60. That unit is the largest
-  that also divides 1 MB, and the limit covers the buffer that the target needs too.
+  that also divides 1 MB, and the limit covers the buffer that the target needs too. The grain and
+  each shot count as amounts, as they're written. A size may pass the limit by being rounded up.
