@@ -53,8 +53,8 @@ This is examples/pocket.camera:
 | `starts` | Optional, for a card that pauses: `writing`, `paused`, or by default `either`, in proportion to those averages |
 
 A number is written as `12`, `29.97` or `1/3`, and a chance as `25%`, `0.25` or `1/4`. Memory is in
-`kB`, `MB` or `GB` (powers of 1,000), speed in those with `/s`, and time in `ms` or `s`. A `#` begins
-a comment.
+`B`, `kB`, `MB` or `GB` (powers of 1,000), speed in those with `/s`, and time in `ms` or `s`. A `#`
+begins a comment.
 
 ## The model
 The buffer starts empty. When a frame is due, its size is drawn from the scene's odds, and it's

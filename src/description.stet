@@ -231,6 +231,7 @@ fn Entry.positive(self, worth: fn(Str) -> Fraction?) -> Positive {
 }
 
 table megabytes_in(unit: Str) -> Fraction? {
+  "B"  => ratio(1, 1_000_000)
   "kB" => ratio(1, 1000)
   "MB" => whole(1)
   "GB" => whole(1000)

@@ -39,6 +39,12 @@ test "the optional lines are read" {
   expect found.cards[1] == Card { name: "steady", line: 18, speed: whole(0), pausing: none }
 }
 
+test "a million bytes are a megabyte" {
+  in_bytes = sample.replace("0.5 GB", "500000000 B").replace("18MB", "18000000B")
+  expect parse("{in_bytes.replace("90 MB/s", "90000000 B/s")}\nmemory-step 1000 B")
+    == parse("{sample}\nmemory-step 1 kB")
+}
+
 // Returns the complaint about the sample, once `right` has been changed to `wrong`.
 fn complaint(right: Str, wrong: Str) -> Text {
   _ = parse(sample.replace(right, wrong)) catch e { return "{e.line else 0}: {e.message}" }
@@ -340,12 +346,12 @@ test "a scene needs a printable name, as a card does" {
 // Every unit of every kind of line, no unit at all, and some near misses.
 const units: List<Text> = [
   "kB", "MB", "GB", "kB/s", "MB/s", "GB/s", "ms", "s", "fps", "frames", "frame", "%", "", "KB",
-  "mb", "MiB", "B", "Mb/s", "/s", "S", "min", "Hz", "ticks",
+  "mb", "MiB", "B", "B/s", "b", "b/s", "Mb/s", "/s", "S", "min", "Hz", "ticks",
 ]
 
 table units_for(word: Str) -> List<Text> {
-  "buffer" or "memory-step" or "size" => ["kB", "MB", "GB"]
-  "speed"                             => ["kB/s", "MB/s", "GB/s"]
+  "buffer" or "memory-step" or "size" => ["B", "kB", "MB", "GB"]
+  "speed"                             => ["B/s", "kB/s", "MB/s", "GB/s"]
   "writes-for" or "pauses-for"        => ["ms", "s"]
   "frame-rate"                        => ["fps"]
   "burst" or "target"                 => ["frames", "frame", ""]
