@@ -45,8 +45,9 @@ This is examples/pocket.camera:
 | `confidence` | The least chance with which an advertised count has to be reached |
 | `target` | The count to find the extra memory for, at most `burst` |
 | `memory-step` | Optional. Extra memory comes in multiples of this, by default 1 MB |
-| `scene NAME` | Begins a scene, which has one or more `size` lines |
+| `scene NAME` | Begins a scene, which has one or more `size` lines, or else `shot` lines |
 | `size` | A picture's size and its chance. A scene's chances have to total exactly 100% |
+| `shot` | The size of one measured picture, as in `shot 24113456 B`. A scene's shots are equally likely, and a repeated size counts each time |
 | `card NAME` | Begins a card |
 | `speed` | How fast the card writes while it isn't paused |
 | `writes-for`, `pauses-for` | The average length of each spell, at least a tick. Leave both out if it never pauses |

@@ -57,6 +57,7 @@ table Key         | word: Str         | place: Place | example: Str {
   target          | "target"          | :camera      | "40 frames"
   memory_step     | "memory-step"     | :camera      | "64 MB"
   picture_size    | "size"            | :scene       | "24 MB 60%"
+  shot            | "shot"            | :scene       | "24113456 B"
   speed           | "speed"           | :card        | "160 MB/s"
   writes_for      | "writes-for"      | :card        | "2 s"
   pauses_for      | "pauses-for"      | :card        | "250 ms"
@@ -121,7 +122,11 @@ fn split_sections(text: Str) -> List<Section> {
     entry = Entry { line, key, value }
     edit section = sections[if key.place == :camera { 0 } else { sections.size - 1 }]
     if section.place != key.place { fail entry.mistake("belongs under a {key.place.name}") }
-    if key != :picture_size and section.find(key) is some(first) {
+    if key.place == :scene {
+      if section.entries.first() is some(first) and first.key != key {
+        fail entry.mistake("can't share a scene with the {first.key.word} on line {first.line}")
+      }
+    } else if section.find(key) is some(first) {
       fail entry.mistake("was already given, on line {first.line}")
     }
 
@@ -170,14 +175,17 @@ fn Section.mistake(self, problem: Str) -> Mistake {
 }
 
 fn Section.scene(self) -> Scene {
-  _ = @required(:picture_size)
+  if @find(:shot) is none { _ = @required(:picture_size) }
   var sizes = List<PictureSize>(), total = whole(0)
   for entry in @entries {
     invariant total.equals(total_top(sizes), total_bottom(sizes))
 
-    (amount, some(odds)) = entry.value.cut_last(' ') else fail entry.misspelled()
-    megabytes = Entry { ..entry, value: amount }.megabytes()
-    chance = Entry { ..entry, value: odds }.chance()
+    (megabytes, chance) = if entry.key == :shot {
+      (entry.megabytes(), ratio(1, u64(@entries.size)))
+    } else {
+      entry.size_and_chance()
+    }
+
     if chance.is_zero() { continue }
 
     sum = total.add(chance)
@@ -270,6 +278,11 @@ fn Entry.chance(self) -> Fraction {
   chance = @measure(share_in)
   if chance.compare(whole(1)) > 0 { fail @mistake("has a chance of more than 100%") }
   chance
+}
+
+fn Entry.size_and_chance(self) -> (Positive, Fraction) {
+  (amount, some(odds)) = @value.cut_last(' ') else fail @misspelled()
+  (Entry { ..self, value: amount }.megabytes(), Entry { ..self, value: odds }.chance())
 }
 
 fn Entry.confidence(self) -> Confidence {

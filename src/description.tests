@@ -175,6 +175,8 @@ const complete = """
   pauses-for 2 s
   writes-for 20 s
   speed 400 MB/s
+  scene measured
+  shot 24113456 B
   """
 
 fn complete_lines() -> List<Text> { complete.lines().map(line => line) }
@@ -188,9 +190,9 @@ fn heading_above(lines: [Text], position: Int) -> Text? {
 
 // Returns the heading that README.md says a line has to be under, or none for the camera's own.
 table heading_for(word: Str) -> Text? {
-  "size" => "scene"
+  "size" or "shot" => "scene"
   "speed" or "writes-for" or "pauses-for" or "starts" => "card"
-  else   => none
+  else             => none
 }
 
 fn outcome(lines: [Text]) -> Text {
@@ -218,7 +220,18 @@ test "a card's second speed is refused" {
   expect parse(text) fails Mistake { line: 14, message: "speed was already given, on line 10" }
 }
 
-test "one more line of any kind, anywhere, is refused unless it's a size under a scene" {
+// Returns what should become of the scene that has a line at this position, if each of its lines is
+// right in itself.
+fn scene_outcome(lines: [Text], position: Int) -> Text {
+  heading =
+    lines[..position].find_last_where(line => line.starts_with("scene ")) else panic("a scene")
+  words = lines[heading + 1..].map(line => "{first_word(line)}")
+  other = words.find_where(word => word != words[0]) else return "accepted"
+  if words[other] is "scene" | "card" { return "accepted" }
+  "{heading + other + 2}: {words[other]} can't share a scene with the {words[0]} on line {heading + 2}"
+}
+
+test "one more line of any kind, anywhere, is refused unless it joins its own kind in a scene" {
   var lines = complete_lines()
   (word, position) = (each(Key.all).word, each(0..=lines.size))
   needed = heading_for(word)
@@ -229,8 +242,8 @@ test "one more line of any kind, anywhere, is refused unless it's a size under a
   start = if needed == "card" { heading } else { 0 }
   twin = start + (lines[start..].find_where(line => first_word(line) == word) else panic("a twin"))
 
-  if word == "size" {
-    lines.insert(position, "size 1 MB 0%")
+  if needed == "scene" {
+    lines.insert(position, if word == "size" { "size 1 MB 0%" } else { "shot 1 MB" })
   } else {
     lines.insert(position, each(lines[twin], "{word} 7"))
   }
@@ -244,8 +257,8 @@ test "one more line of any kind, anywhere, is refused unless it's a size under a
   expect outcome(lines)
     == if is_misplaced and needed is some(place) {
       "{position + 1}: {word} belongs under a {place}"
-    } else if word == "size" {
-      "accepted"
+    } else if needed == "scene" {
+      scene_outcome(lines, position)
     } else {
       "{second}: {word} was already given, on line {first}"
     }
@@ -255,6 +268,27 @@ test "a size that's given twice counts twice" {
   found = parse(complete.replace("size 30 MB", "size 10 MB"))
   half = PictureSize { megabytes: whole(10), chance: ratio(1, 2) }
   expect found.scenes[1].sizes == [half, half]
+}
+
+test "shots are equally likely, and a repeated one counts each time" {
+  found = parse("{complete}\nshot 10 MB\nshot 10000 kB")
+  sizes = [ratio(24_113_456, 1_000_000).reduced(), whole(10), whole(10)]
+  expect found.scenes[2].sizes
+    == sizes.map(megabytes => PictureSize { megabytes, chance: ratio(1, 3) })
+}
+
+test "a shot has a size, and no chance" {
+  expect outcome([complete, "shot {each("", "10", "-1 B", "10 MB 50%", "10 MB 1", "1 B 2 B")}"])
+    == `25: shot should be written as in "shot 24113456 B"`
+}
+
+test "a scene with sizes and shots is refused at the first line of the second kind" {
+  expect outcome([no_cards, "shot 20 MB", "shot 30 MB", "card steady", "speed 100 MB/s"])
+    == "9: shot can't share a scene with the size on line 8"
+
+  // The camera's own lines don't end a scene, and the kinds are compared before a value is read.
+  expect outcome(["scene a", "shot lots", "burst 5", "shot 1 MB", "size 1 MB 0%", "size 2 MB 1"])
+    == "5: size can't share a scene with the shot on line 2"
 }
 
 // The camera's own lines and a scene, which take up lines 1 to 8.
@@ -308,6 +342,7 @@ test "only memory-step and starts may be left out" {
   match first_word(removed) {
     "memory-step" | "starts" => expect outcome(lines) == "accepted"
     "scene" | "card" => expect outcome(lines).contains(" belongs under a ")
+    "shot" => expect outcome(lines).ends_with(`"measured" needs a line such as "size 24 MB 60%"`)
     "size" if removed.ends_with("50%") => expect outcome(lines).ends_with("total 1/2, and not 1")
     else => expect outcome(lines).contains(" needs a line such as \"{first_word(removed)} ")
   }
@@ -350,14 +385,14 @@ const units: List<Text> = [
 ]
 
 table units_for(word: Str) -> List<Text> {
-  "buffer" or "memory-step" or "size" => ["B", "kB", "MB", "GB"]
-  "speed"                             => ["B/s", "kB/s", "MB/s", "GB/s"]
-  "writes-for" or "pauses-for"        => ["ms", "s"]
-  "frame-rate"                        => ["fps"]
-  "burst" or "target"                 => ["frames", "frame", ""]
-  "confidence"                        => ["%", ""]
-  "ticks-per-frame"                   => [""]
-  else                                => []
+  "buffer" or "memory-step" or "size" or "shot" => ["B", "kB", "MB", "GB"]
+  "speed"                      => ["B/s", "kB/s", "MB/s", "GB/s"]
+  "writes-for" or "pauses-for" => ["ms", "s"]
+  "frame-rate"                 => ["fps"]
+  "burst" or "target"          => ["frames", "frame", ""]
+  "confidence"                 => ["%", ""]
+  "ticks-per-frame"            => [""]
+  else                         => []
 }
 
 test "each line takes its own units and no others, and only a speed may be 0" {

@@ -168,3 +168,37 @@ test "the caution names just the coarse cards, in order, with --exact too" {
     Bursts may be shorter than shown, so raise ticks-per-frame to 4 or more
     """
 }
+
+test "shots are exact to the byte if there's no grain" {
+  text = """
+    buffer 40 MB
+    frame-rate 10 fps
+    ticks-per-frame 1
+    burst 4 frames
+    confidence 90%
+    target 4 frames
+    scene street
+      shot 10000000 B
+      shot 20000001 B
+      shot 10 MB
+    card steady
+      speed 100000000 B/s
+    """
+
+  expect written(text, :fractions) == """
+    Bursts of 4 frames at 10 fps, with a buffer of 40 MB
+
+    Scene street, card steady
+    Frame  First delayed  None delayed yet
+      1-2  0              1
+        3  1/27           26/27
+        4  2/27           8/9
+     none  8/9
+
+    Scene   Card    Count  Reaches 4
+    street  steady      3  8/9
+
+    Advertised count at 90% confidence: 3 frames
+    Extra memory to advertise 4 frames: 1 MB, for a buffer of 41 MB
+    """
+}
