@@ -28,7 +28,8 @@ pub spec fn Rating.has_outlooks_for(
 ) -> Bool {
   @outlooks.size == camera.scenes.size and every s, scene in camera.scenes {
     @outlooks[s].size == camera.cards.size and every c, card in camera.cards {
-      @outlooks[s][c].is_for(Trial { scene, card, buffer: camera.buffer }, length, confidence)
+      trial = Trial { scene, card, buffer: camera.buffer, rounding: camera.rounding }
+      @outlooks[s][c].is_for(trial, length, confidence)
     }
   }
 }
@@ -50,12 +51,12 @@ pub fn rate(camera: Camera, length: Count, confidence: Confidence) -> Rating {
   claim result.has_count_for(camera, length, confidence)
 
   outlooks = parallel.map(camera.scenes, scene => parallel.map(camera.cards, card => {
-    outlook_for(Trial { scene, card, buffer: camera.buffer }, length, confidence)
+    outlook_for(camera.trial(scene, card), length, confidence)
   }))
 
   prove every s, scene in camera.scenes {
     outlooks[s].size == camera.cards.size and every c, card in camera.cards {
-      outlooks[s][c].is_for(Trial { scene, card, buffer: camera.buffer }, length, confidence)
+      outlooks[s][c].is_for(camera.trial(scene, card), length, confidence)
     }
   }
 

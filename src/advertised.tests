@@ -1,5 +1,7 @@
 import ./fraction { ratio, whole }
-import ./samples { OneToThree, SmallCard, SmallScene, even_scene, listed_stalls, steady_card }
+import ./samples {
+  OneToThree, SmallCard, SmallRounding, SmallScene, even_scene, listed_stalls, steady_card,
+}
 
 // Bursts of 1, 2, 3 and 4 frames last with chances of 1, 3/4, 1/8 and 0.
 fn coin_camera() -> Camera {
@@ -37,13 +39,23 @@ test "just the counts up to the advertised one are met by every scene and card" 
   buffer: SmallBuffer,
   length: OneToThree,
   eighths: Eighths,
+  rounding: SmallRounding,
 ) {
-  camera = Camera { buffer, scenes: scenes.map(s => s.scene()), cards: cards.map(c => c.card()) }
+  camera = Camera {
+    buffer,
+    scenes: scenes.map(s => s.scene()),
+    cards: cards.map(c => c.card()),
+    rounding: each(:exact, rounding.rounding()),
+  }
+
   var is_met = List.filled(length, true)
   for scene in camera.scenes {
     for card in camera.cards {
       var risk = whole(0)
-      for index, stall in listed_stalls(scene, card, buffer, length) {
+      for index, stall in listed_stalls(
+        Trial { scene, card, buffer, rounding: camera.rounding },
+        length,
+      ) {
         risk = risk.add(stall)
         if risk.compare(ratio(8 - eighths, 8)) > 0 { is_met[index] = false }
       }

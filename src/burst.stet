@@ -119,6 +119,18 @@ fn wait_for_next_frame(edit levels: Levels, edit all_ways: Nat, trial: Trial) {
     levels = after_tick(levels, trial)
     all_ways = all_ways.mul(as_nat(trial.card.after_writing.total_weight()))
   }
+
+  if trial.rounding != :exact { levels = after_rounding(levels, trial) }
+}
+
+// Rounds what the buffer holds, now that a frame is due.
+fn after_rounding(levels: Levels, trial: Trial) -> Levels {
+  var next = Levels()
+  for level, ways in levels {
+    reach(edit next, trial.rounding.apply(level), ways.writing, 1, ways.paused, 1)
+  }
+
+  next
 }
 
 // Takes a picture, and adds the ways in which it doesn't fit to `delayed`.
@@ -179,8 +191,9 @@ fn add_picture(edit next: Levels, edit delayed: Nat, level: Amount, ways: Ways, 
           each => each.weight
         )
 
-    if level + size.amount <= trial.buffer {
-      reach(edit next, level + size.amount, ways.writing, size.weight, ways.paused, size.weight)
+    filled = level + trial.rounding.apply(size.amount)
+    if filled <= trial.buffer {
+      reach(edit next, filled, ways.writing, size.weight, ways.paused, size.weight)
     } else {
       add_product(edit delayed, ways.writing, size.weight)
       add_product(edit delayed, ways.paused, size.weight)

@@ -44,7 +44,29 @@ pub data Card {
 // How sure the company wants to be of a count.
 pub type Confidence = Fraction where not it.is_zero()
 
-pub data Camera { buffer: Amount, scenes: List<Scene>, cards: List<Card> }
+// What's done to each picture's size, and to what the buffer holds when a frame is due. They're
+// left as they are, or go up or down to a multiple of a grain.
+pub type Rounding = exact | up(Count) | down(Count)
+
+// The result may be too large for an Amount, and then it fits in no buffer.
+pub fn Rounding.apply(self, amount: Amount) -> Int {
+  match self {
+    :exact => amount
+    :up(grain) => amount.round_up(grain)
+    :down(grain) => amount - amount % grain
+  }
+}
+
+pub data Camera {
+  buffer: Amount,
+  scenes: List<Scene>,
+  cards: List<Card>,
+  rounding: Rounding = :exact,
+}
 
 // One scene on one card, with a buffer of some size.
-pub data Trial { scene: Scene, card: Card, buffer: Amount }
+pub data Trial { scene: Scene, card: Card, buffer: Amount, rounding: Rounding }
+
+pub fn Camera.trial(self, scene: Scene, card: Card) -> Trial {
+  Trial { scene, card, buffer: @buffer, rounding: @rounding }
+}

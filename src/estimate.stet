@@ -1,6 +1,6 @@
 // Estimates the odds in floating point, which is many times quicker than counting. An estimate only
 // tells the exact search where to look first, so a poor one costs time but changes no answer.
-import ./camera { Amount, Card, Confidence, Count, Scene, StateOdds }
+import ./camera { Amount, Confidence, Count, StateOdds, Trial }
 
 // No outcome that's possible is carried on with less of a chance than this. A float would round the
 // rarest to 0, and they're the ones that decide the memory for a confidence of 100%.
@@ -19,16 +19,17 @@ pub fn allowed_risk(confidence: Confidence) -> F64 {
 
 // Returns roughly the chance that one of the first `length` frames is delayed. It's 0 only if none
 // can be.
-pub fn risk(scene: Scene, card: Card, buffer: Amount, length: Count) -> F64 {
+pub fn risk(trial: Trial, length: Count) -> F64 {
+  Trial { scene, card, buffer, rounding } = trial
   var levels = Map<Amount, Chances>(), next = Map<Amount, Chances>(), delayed = 0.0
   spread(edit levels, 0, 1.0, card.first_tick)
   total_weight = F64(scene.total_weight())
   for _ in 0..length {
     for size in scene.sizes {
-      share = F64(size.weight) / total_weight
+      (amount, share) = (rounding.apply(size.amount), F64(size.weight) / total_weight)
       for level, chances in levels {
-        if level + size.amount <= buffer {
-          edit reached = next.get_or_insert(level + size.amount, Chances {})
+        if level + amount <= buffer {
+          edit reached = next.get_or_insert(level + amount, Chances {})
           reached.writing += chances.writing * share
           reached.paused += chances.paused * share
         } else {
@@ -53,6 +54,17 @@ pub fn risk(scene: Scene, card: Card, buffer: Amount, length: Count) -> F64 {
       swap(edit levels, edit next)
       next.clear()
     }
+
+    if rounding == :exact { continue }
+
+    for level, chances in levels {
+      edit reached = next.get_or_insert(rounding.apply(level), Chances {})
+      reached.writing += chances.writing
+      reached.paused += chances.paused
+    }
+
+    swap(edit levels, edit next)
+    next.clear()
   }
 
   delayed

@@ -1,7 +1,7 @@
 import ./burst
 import ./camera { Trial }
 import ./fraction { ratio, whole }
-import ./samples { SmallCard, SmallScene }
+import ./samples { SmallCard, SmallRounding, SmallScene }
 
 type SmallBuffer = u8 where it <= 20
 
@@ -9,11 +9,19 @@ test "the estimate is close to the exact risk" (
   scene: SmallScene,
   card: SmallCard,
   buffer: SmallBuffer,
+  rounding: SmallRounding,
 ) {
-  frames = burst.follow(Trial { scene: scene.scene(), card: card.card(), buffer }, 12)
+  trial = Trial {
+    scene: scene.scene(),
+    card: card.card(),
+    buffer,
+    rounding: each(:exact, rounding.rounding()),
+  }
+
+  frames = burst.follow(trial, 12)
   lasting = frames[frames.size - 1].lasting_chance()
   exact = if lasting.is_zero() { 1.0 } else { allowed_risk(lasting) }
-  expect (risk(scene.scene(), card.card(), buffer, 12) - exact).abs() <= exact * 1e-12
+  expect (risk(trial, 12) - exact).abs() <= exact * 1e-12
 }
 
 test "a confidence that's close to 1 still allows some risk" {

@@ -1,7 +1,7 @@
 // Finds how much larger the buffer has to be for a target count.
 import parallel
 import ./advertised
-import ./camera { Amount, Camera, Confidence, Count, max_number }
+import ./camera { Amount, Camera, Confidence, Count, Trial, max_number }
 import ./estimate
 import ./model { can_advertise }
 import ./proofs/larger_buffers
@@ -86,7 +86,8 @@ fn guess_steps(
   allowed = estimate.allowed_risk(confidence)
   guesses = parallel.map(camera.scenes, scene => parallel.map(camera.cards, card => {
     search.least_passing(0, most, steps => {
-      estimate.risk(scene, card, camera.buffer + steps * step, target) <= allowed
+      trial = Trial { ..camera.trial(scene, card), buffer: camera.buffer + steps * step }
+      estimate.risk(trial, target) <= allowed
     }) else most
   }))
 

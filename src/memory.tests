@@ -1,6 +1,6 @@
 import ./camera { Card, PictureSize, Scene, StateOdds }
 import ./fraction { ratio, whole }
-import ./samples { OneToThree, SmallCard, SmallScene, even_scene, steady_card }
+import ./samples { OneToThree, SmallCard, SmallRounding, SmallScene, even_scene, steady_card }
 
 fn stuck_camera(buffer: Int) -> Camera {
   Camera { buffer, scenes: [even_scene([1, 2])], cards: [steady_card(0)] }
@@ -35,8 +35,15 @@ test "the answer is the one found by adding a step at a time" (
   buffer: OneToThree,
   step: OneToThree,
   eighths: Eighths,
+  rounding: SmallRounding,
 ) {
-  camera = Camera { buffer, scenes: scenes.map(s => s.scene()), cards: cards.map(c => c.card()) }
+  camera = Camera {
+    buffer,
+    scenes: scenes.map(s => s.scene()),
+    cards: cards.map(c => c.card()),
+    rounding: each(:exact, rounding.rounding()),
+  }
+
   confidence = ratio(eighths, 8)
   var larger = copy camera, steps = 0
   while advertised.rate(larger, 6, confidence).count < 6 {
@@ -69,6 +76,7 @@ fn with_rare_pauses(odds: StateOdds) -> StateOdds {
 test "the first guess for certainty is right, whichever sizes and pauses are rare" (
   small_scene: SmallScene,
   small_card: SmallCard,
+  rounding: SmallRounding,
 ) {
   var scene = small_scene.scene()
   scene.sizes[0].weight = many
@@ -79,6 +87,12 @@ test "the first guess for certainty is right, whichever sizes and pauses are rar
     after_pausing: with_rare_pauses(usual.after_pausing),
   }
 
-  camera = Camera { buffer: 0, scenes: [scene], cards: [card] }
+  camera = Camera {
+    buffer: 0,
+    scenes: [scene],
+    cards: [card],
+    rounding: each(:exact, rounding.rounding()),
+  }
+
   expect extra_steps(camera, 1, 24, whole(1)) == guess_steps(camera, 1, 24, whole(1), max_number)
 }

@@ -2,8 +2,23 @@
 // shares no code with the calculation.
 part proofs/extremes
 
-import ./camera { Amount, Camera, Confidence, Trial }
+import ./camera { Amount, Camera, Confidence, Rounding, Trial }
 import ./proofs/longer_bursts
+
+// What an amount counts as: itself, or the nearest multiple of the grain on the given side of it.
+pub spec fn rounded(amount: Int, rounding: Rounding) -> Int {
+  claim match rounding {
+    :exact => result == amount
+    :up(grain) => result.floor_mod(grain) == 0 and amount <= result < amount + grain
+    :down(grain) => result.floor_mod(grain) == 0 and amount - grain < result <= amount
+  }
+
+  match rounding {
+    :exact => amount
+    :up(grain) => amount.ceil_div(grain) * grain
+    :down(grain) => amount.floor_div(grain) * grain
+  }
+}
 
 // The ways in which the next `frames` frames are all accepted, if the first is due in `ticks` ticks
 // and the buffer holds `level`. Each history counts as the product of its outcomes' weights.
@@ -20,10 +35,13 @@ pub spec fn ways_from(trial: Trial, frames: Int, ticks: Int, level: Int, is_paus
       + odds.paused * ways_from(trial, frames, ticks - 1, left, true)
   }
 
-  trial.scene.sizes.sum(size => if level + size.amount <= trial.buffer {
-    size.weight * ways_from(trial, frames - 1, card.ticks_per_frame, level + size.amount, is_paused)
-  } else {
-    0
+  trial.scene.sizes.sum(size => {
+    filled = rounded(level, trial.rounding) + rounded(size.amount, trial.rounding)
+    if filled <= trial.buffer {
+      size.weight * ways_from(trial, frames - 1, card.ticks_per_frame, filled, is_paused)
+    } else {
+      0
+    }
   })
 }
 
@@ -84,6 +102,8 @@ pub spec fn can_advertise(
   confidence: Confidence,
 ) -> Bool {
   every scene in camera.scenes {
-    every card in camera.cards { meets(Trial { scene, card, buffer }, frames, confidence) }
+    every card in camera.cards {
+      meets(Trial { scene, card, buffer, rounding: camera.rounding }, frames, confidence)
+    }
   }
 }

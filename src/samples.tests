@@ -1,5 +1,5 @@
 // Small scenes and cards for tests, and a plain way to find their odds.
-import ./camera { Card, PictureSize, Scene, StateOdds }
+import ./camera { Card, PictureSize, Rounding, Scene, StateOdds, Trial }
 import ./fraction { Fraction, ratio, whole }
 
 pub type Few = u8 where it <= 4
@@ -40,6 +40,17 @@ pub fn SmallCard.card(self) -> Card {
 
 fn in_quarters(paused: Few) -> StateOdds { StateOdds { writing: 4 - paused, paused } }
 
+pub type SmallGrain = u8 where 1 <= it <= 5
+pub type SmallRounding = exact | up(SmallGrain) | down(SmallGrain)
+
+pub fn SmallRounding.rounding(self) -> Rounding {
+  match self {
+    :exact => :exact
+    :up(grain) => :up(grain)
+    :down(grain) => :down(grain)
+  }
+}
+
 // A scene whose sizes are equally likely.
 pub fn even_scene(amounts: [Int]) -> Scene {
   Scene { name: "even", sizes: amounts.map(amount => PictureSize { amount, weight: 1 }) }
@@ -69,8 +80,18 @@ fn branch(edit histories: List<History>, from: History, odds: StateOdds) {
   }
 }
 
+// Counts up or down, a unit at a time, until it reaches a multiple of the grain.
+fn stepped(amount: Int, rounding: Rounding) -> Int {
+  match rounding {
+    :up(grain) if amount % grain != 0 => stepped(amount + 1, rounding)
+    :down(grain) if amount % grain != 0 => stepped(amount - 1, rounding)
+    else => amount
+  }
+}
+
 // Lists every history separately, and returns the chance that each frame is the first delayed one.
-pub fn listed_stalls(scene: Scene, card: Card, buffer: Int, length: Int) -> List<Fraction> {
+pub fn listed_stalls(trial: Trial, length: Int) -> List<Fraction> {
+  Trial { scene, card, buffer, rounding } = trial
   var stalls = List<Fraction>(), histories = List<History>()
   branch(edit histories, History { chance: whole(1), used: 0, is_paused: false }, card.first_tick)
   for frame in 0..length {
@@ -89,10 +110,11 @@ pub fn listed_stalls(scene: Scene, card: Card, buffer: Int, length: Int) -> List
     for history in replace(edit histories, []) {
       for size in scene.sizes {
         chance = history.chance.mul(ratio(u64(size.weight), u64(scene.sizes.sum(s => s.weight))))
-        if size.amount > buffer - history.used {
+        (used, amount) = (stepped(history.used, rounding), stepped(size.amount, rounding))
+        if amount > buffer - used {
           stall = stall.add(chance)
         } else {
-          histories.push(History { ..history, chance, used: history.used + size.amount })
+          histories.push(History { ..history, chance, used: used + amount })
         }
       }
     }

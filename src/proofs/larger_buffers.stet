@@ -13,16 +13,17 @@ pub proof fn smaller_fails_too(
   require smaller <= buffer, not can_advertise(camera, buffer, frames, confidence)
   claim not can_advertise(camera, smaller, frames, confidence)
 
+  spec rounding = camera.rounding
   prove every scene in camera.scenes {
     every card in camera.cards {
-      if meets(Trial { scene, card, buffer: smaller }, frames, confidence) {
-        meets(Trial { scene, card, buffer }, frames, confidence)
+      if meets(Trial { scene, card, buffer: smaller, rounding }, frames, confidence) {
+        meets(Trial { scene, card, buffer, rounding }, frames, confidence)
       }
     }
   } by {
     larger_meets_too(
-      Trial { scene, card, buffer: smaller },
-      Trial { scene, card, buffer },
+      Trial { scene, card, buffer: smaller, rounding },
+      Trial { scene, card, buffer, rounding },
       frames,
       confidence,
     )
@@ -32,6 +33,7 @@ pub proof fn smaller_fails_too(
 spec fn has_more_room(large: Trial, small: Trial) -> Bool {
   identical(large.scene, small.scene)
     and identical(large.card, small.card)
+    and large.rounding == small.rounding
     and large.buffer >= small.buffer
 }
 
