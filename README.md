@@ -45,6 +45,7 @@ This is examples/pocket.camera:
 | `confidence` | The least chance with which an advertised count has to be reached |
 | `target` | The count to find the extra memory for, at most `burst` |
 | `memory-step` | Optional. Extra memory comes in multiples of this, by default 1 MB |
+| `grain` | Optional. Rounds the burst up to multiples of this amount, which is much quicker for measured pictures |
 | `scene NAME` | Begins a scene, which has one or more `size` lines, or else `shot` lines |
 | `size` | A picture's size and its chance. A scene's chances have to total exactly 100% |
 | `shot` | The size of one measured picture, as in `shot 24113456 B`. A scene's shots are equally likely, and a repeated size counts each time |

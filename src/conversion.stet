@@ -1,6 +1,6 @@
 // What it means for a plan to be the camera that was described. Only claims use this. It works back
 // from the whole numbers to megabytes, seconds and chances, and shares no code with the conversion.
-import ./camera { Card, Scene, StateOdds }
+import ./camera { Card, Rounding, Scene, StateOdds }
 import ./description { Description, Pausing }
 import ./fraction { Fraction }
 import ./plan { Plan }
@@ -11,6 +11,7 @@ pub spec fn is_plan_for(planned: Plan, given: Description) -> Bool {
   given.frame_rate.equals(planned.tick.bottom(), planned.tick.top() * given.ticks_per_frame)
     and given.buffer.equals(planned.camera.buffer, per_megabyte)
     and given.memory_step.equals(planned.memory_step, per_megabyte)
+    and is_rounding_for(planned.camera.rounding, given, per_megabyte)
     and scenes.size == given.scenes.size
     and cards.size == given.cards.size
     and (every index, scene in scenes { is_scene_for(scene, given.scenes[index], per_megabyte) })
@@ -18,6 +19,12 @@ pub spec fn is_plan_for(planned: Plan, given: Description) -> Bool {
       card.ticks_per_frame == given.ticks_per_frame
         and is_card_for(card, given.cards[index], planned.tick, per_megabyte)
     }
+}
+
+// A burst is rounded up to the described grain, and isn't rounded at all if there's none.
+spec fn is_rounding_for(rounding: Rounding, given: Description, per_megabyte: Int) -> Bool {
+  grain = given.grain else return rounding == :exact
+  rounding is :up(units) and grain.equals(units, per_megabyte)
 }
 
 // Each size has its described amount, and its share of all the weight is its described chance.

@@ -11,6 +11,7 @@ pub data Description {
   confidence: Confidence,
   target: Count,
   memory_step: Positive,
+  grain: Positive?,
   scenes: List<Scene>,
   cards: List<Card>,
 }
@@ -56,6 +57,7 @@ table Key         | word: Str         | place: Place | example: Str {
   confidence      | "confidence"      | :camera      | "99%"
   target          | "target"          | :camera      | "40 frames"
   memory_step     | "memory-step"     | :camera      | "64 MB"
+  grain           | "grain"           | :camera      | "1 MB"
   picture_size    | "size"            | :scene       | "24 MB 60%"
   shot            | "shot"            | :scene       | "24113456 B"
   speed           | "speed"           | :card        | "160 MB/s"
@@ -88,6 +90,7 @@ pub fn parse(text: Str) -> Description {
     confidence: top.required(:confidence).confidence(),
     target: top.required(:target).count(frame_words),
     memory_step: if top.find(:memory_step) is some(entry) { entry.megabytes() } else { whole(1) },
+    grain: if top.find(:grain) is some(entry) { entry.megabytes() } else { none },
     scenes: sections.filter(section => section.place == :scene).map(section => section.scene()),
     cards: sections.filter(section => section.place == :card).map(section => section.card()),
   }

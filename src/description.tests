@@ -21,6 +21,7 @@ test "every part of a description is read, in megabytes and seconds" {
   expect found.buffer == whole(500) and found.frame_rate == ratio(2997, 100)
   expect (found.ticks_per_frame, found.burst, found.target) == (2, 60, 40)
   expect found.confidence == ratio(199, 200) and found.memory_step == whole(1)
+  expect found.grain is none
 
   sizes: List<PictureSize> = [
     PictureSize { megabytes: whole(18), chance: ratio(1, 4) },
@@ -33,8 +34,9 @@ test "every part of a description is read, in megabytes and seconds" {
 }
 
 test "the optional lines are read" {
-  found = parse("{sample}\nstarts paused\nmemory-step 64 MB\ncard steady\nspeed 0 GB/s")
-  expect found.memory_step == whole(64)
+  found =
+    parse("{sample}\nstarts paused\nmemory-step 64 MB\ncard steady\nspeed 0 GB/s\ngrain 2500 kB")
+  expect found.memory_step == whole(64) and found.grain == ratio(5, 2)
   expect found.cards[0].pausing?.start == :paused
   expect found.cards[1] == Card { name: "steady", line: 18, speed: whole(0), pausing: none }
 }
@@ -103,7 +105,7 @@ fn refused_line(lines: [Text]) -> Int? {
 }
 
 test "a slip in any one line is refused, and that line is named" {
-  text = "{sample}\nstarts paused\nmemory-step 64 MB"
+  text = "{sample}\nstarts paused\nmemory-step 64 MB\ngrain 1 MB"
   var lines: List<Text> = text.lines().map(line => "{line.cut('#').0.trim()}")
   index = each(0..lines.size)
   (word, some(value)) = lines[index].cut(' ') else return
@@ -160,6 +162,7 @@ const complete = """
   confidence 90%
   target 4
   memory-step 2 MB
+  grain 3 MB
   scene plain
   size 20 MB 100%
   card budget
@@ -279,7 +282,7 @@ test "shots are equally likely, and a repeated one counts each time" {
 
 test "a shot has a size, and no chance" {
   expect outcome([complete, "shot {each("", "10", "-1 B", "10 MB 50%", "10 MB 1", "1 B 2 B")}"])
-    == `25: shot should be written as in "shot 24113456 B"`
+    == `26: shot should be written as in "shot 24113456 B"`
 }
 
 test "a scene with sizes and shots is refused at the first line of the second kind" {
@@ -336,11 +339,11 @@ test "a card has a speed alone, or both spells too and perhaps a start, in any o
     == [Card { name: "a", line: 9, speed: whole(u64(speed)), pausing: expected }]
 }
 
-test "only memory-step and starts may be left out" {
+test "only memory-step, grain and starts may be left out" {
   var lines = complete_lines()
   removed = lines.remove(each(0..lines.size))
   match first_word(removed) {
-    "memory-step" | "starts" => expect outcome(lines) == "accepted"
+    "memory-step" | "grain" | "starts" => expect outcome(lines) == "accepted"
     "scene" | "card" => expect outcome(lines).contains(" belongs under a ")
     "shot" => expect outcome(lines).ends_with(`"measured" needs a line such as "size 24 MB 60%"`)
     "size" if removed.ends_with("50%") => expect outcome(lines).ends_with("total 1/2, and not 1")
@@ -385,7 +388,7 @@ const units: List<Text> = [
 ]
 
 table units_for(word: Str) -> List<Text> {
-  "buffer" or "memory-step" or "size" or "shot" => ["B", "kB", "MB", "GB"]
+  "buffer" or "memory-step" or "grain" or "size" or "shot" => ["B", "kB", "MB", "GB"]
   "speed"                      => ["B/s", "kB/s", "MB/s", "GB/s"]
   "writes-for" or "pauses-for" => ["ms", "s"]
   "frame-rate"                 => ["fps"]

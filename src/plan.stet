@@ -19,6 +19,7 @@ pub fn make(given: Description) -> Plan {
 
   tick = tick_length(given.frame_rate, given.ticks_per_frame)
   var amounts: List<Fraction> = [given.buffer, given.memory_step]
+  if given.grain is some(grain) { amounts.push(grain) }
   for scene in given.scenes { amounts.append(scene.sizes.map(size => size.megabytes)) }
   for card in given.cards { amounts.push(card.speed.mul(tick)) }
   per_megabyte = common_denominator(amounts)
@@ -28,6 +29,7 @@ pub fn make(given: Description) -> Plan {
       buffer: amount(given.buffer, per_megabyte),
       scenes: given.scenes.map(scene => make_scene(scene, per_megabyte)),
       cards: given.cards.map(card => make_card(card, given.ticks_per_frame, tick, per_megabyte)),
+      rounding: if given.grain is some(grain) { :up(amount(grain, per_megabyte)) } else { :exact },
     },
     memory_step: amount(given.memory_step, per_megabyte),
     per_megabyte,

@@ -102,3 +102,14 @@ test "an amount or a common denominator may be 2^60, and no more" {
   expect plan_of(with_spells(most)).camera.cards[0].after_writing.total_weight() == most
   expect plan_of(with_spells(most + 1)) fails Mistake { line: 10, .. }
 }
+
+test "a grain is counted in the same unit as the rest, and changes no size in the plan" {
+  planned = plan_of("{sample}\ngrain 2.25 MB")
+  expect planned.per_megabyte == Nat.from_u64(12) and planned.camera.rounding == :up(27)
+  expect planned.camera.scenes[0].sizes.map(size => size.amount) == [126, 240]
+}
+
+test "a grain may be 2^60 units, like any amount" {
+  expect plan_of("{sample}\ngrain {1 << 60}/6 MB").camera.rounding == :up(1 << 60)
+  expect plan_of("{sample}\ngrain {(1 << 60) + 1}/6 MB") fails Mistake { line: none, .. }
+}

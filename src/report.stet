@@ -15,6 +15,7 @@ pub fn write(text: Str, style: Style) -> Text {
 
   var report = "Bursts of {frames(given.burst)} at {numbers.decimal(given.frame_rate)} fps, "
   report.add("with a buffer of {megabytes(given.buffer)}\n")
+  if given.grain is some(grain) { report.add("Rounded up to a grain of {megabytes(grain)}\n") }
   var summary: List<List<Text>> = [["Scene", "Card", "Count", "Reaches {given.target}"]]
   for scene_index, scene in given.scenes {
     for card_index, card in given.cards {

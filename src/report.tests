@@ -202,3 +202,8 @@ test "shots are exact to the byte if there's no grain" {
     Extra memory to advertise 4 frames: 1 MB, for a buffer of 41 MB
     """
 }
+
+test "the second line gives the grain, as the first gives the buffer" {
+  (grain, shown) = each(("2500 kB", "2.5 MB"), ("1 B", "0.000001 MB"), ("1/3 GB", "1000/3 MB"))
+  expect written("{budget}\ngrain {grain}").lines()[1] == "Rounded up to a grain of {shown}"
+}
