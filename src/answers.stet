@@ -1,5 +1,6 @@
 // Works out everything that a report says, from a description.
 import ./advertised { Rating }
+import ./camera { Camera }
 import ./caution { Caution }
 import ./conversion
 import ./description { Description }
@@ -9,21 +10,38 @@ import ./plan { Plan }
 
 pub data Answers {
   planned: Plan,
+  shown: Findings,  // These are for the planned burst, which is rounded up if there's a grain.
+  rounded_down: Findings?,  // With a grain, these show what it may have cost.
+  caution: Caution?,
+}
+
+// The counts and the extra memory, for one way of rounding a burst.
+pub data Findings {
   rating: Rating,
   extra_steps: Int,
   extra_megabytes: Fraction,
   total_megabytes: Fraction,  // This is the buffer, with the extra memory added.
-  caution: Caution?,
 }
 
 pub fn work_out(given: Description) -> Answers {
   claim if succeeds { conversion.is_plan_for(result.planned, given) }
   claim if succeeds {
-    result.rating.has_outlooks_for(result.planned.camera, given.burst, given.confidence)
-      and result.rating.has_count_for(result.planned.camera, given.burst, given.confidence)
+    result.shown.are_for(result.planned.camera, result.planned, given)
   }
 
-  claim if succeeds { result.has_memory_for(given) }
+  claim if succeeds {
+    if result.planned.camera.rounding is :up(grain) {
+      result.rounded_down is some(findings)
+        and findings.are_for(
+          Camera { ..result.planned.camera, rounding: :down(grain) },
+          result.planned,
+          given,
+        )
+    } else {
+      result.rounded_down is none
+    }
+  }
+
   claim if succeeds { caution.is_caution_for(result.caution, given) }
 
   // Odds that come with no caution were never worked out from a spell of just a few ticks.
@@ -34,32 +52,49 @@ pub fn work_out(given: Description) -> Answers {
   // Nobody is told to buy memory for a count that they can already advertise, or that they need
   // none for one that they can't.
   claim if succeeds and given.target <= given.burst {
-    (result.extra_megabytes.top() == 0) == (result.rating.count >= given.target)
+    (result.shown.extra_megabytes.top() == 0) == (result.shown.rating.count >= given.target)
   }
 
   planned = plan.make(given)
-  rating = advertised.rate(planned.camera, given.burst, given.confidence)
-  extra_steps = memory.extra_steps(
-    planned.camera, planned.memory_step, given.target, given.confidence,
-  ) else fail plan.too_much_memory()
+  shown = find(planned.camera, planned, given)
+  rounded_down: Findings? = if planned.camera.rounding is :up(grain) {
+    find(Camera { ..planned.camera, rounding: :down(grain) }, planned, given)
+  } else {
+    none
+  }
+
+  found = caution.find(given)
+  proof caution.none_is_safe(found, given, planned)
+  Answers { planned, shown, rounded_down, caution: found }
+}
+
+// `camera` is the planned one, with any rounding.
+fn find(camera: Camera, planned: Plan, given: Description) -> Findings {
+  proved require conversion.is_plan_for(planned, given), camera.buffer == planned.camera.buffer
+  claim if succeeds { result.are_for(camera, planned, given) }
+  claim if succeeds and given.target <= given.burst {
+    (result.extra_megabytes.top() == 0) == (result.rating.count >= given.target)
+  }
+
+  rating = advertised.rate(camera, given.burst, given.confidence)
+  extra_steps = memory.extra_steps(camera, planned.memory_step, given.target, given.confidence)
+    else fail plan.too_much_memory()
 
   extra_megabytes = given.memory_step.mul(whole(u64(extra_steps)))
   total_megabytes = given.buffer.add(extra_megabytes)
   proof in_units(given, planned, extra_steps, extra_megabytes, total_megabytes)
   prove (extra_megabytes.top() == 0) == (extra_steps == 0)
-  proof memory.none_needed(
-    extra_steps, planned.camera, planned.memory_step, given.target, given.confidence,
-  )
-  found = caution.find(given)
-  proof caution.none_is_safe(found, given, planned)
-  Answers { planned, rating, extra_steps, extra_megabytes, total_megabytes, caution: found }
+  proof memory.none_needed(extra_steps, camera, planned.memory_step, given.target, given.confidence)
+  Findings { rating, extra_steps, extra_megabytes, total_megabytes }
 }
 
-// Whether the megabytes are the fewest steps that are enough for the target.
-spec fn Answers.has_memory_for(self, given: Description) -> Bool {
-  (camera, step) = (@planned.camera, @planned.memory_step)
-  per_megabyte = @planned.per_megabyte.value()
-  memory.are_fewest_steps(@extra_steps, camera, step, given.target, given.confidence)
+// Whether they have this camera's odds and counts, and the megabytes are the fewest steps that are
+// enough for the target.
+spec fn Findings.are_for(self, camera: Camera, planned: Plan, given: Description) -> Bool {
+  (step, per_megabyte) = (planned.memory_step, planned.per_megabyte.value())
+  @rating.has_outlooks_for(camera, given.burst, given.confidence)
+    and @rating.has_count_for(camera, given.burst, given.confidence)
+    and memory.are_fewest_steps(@extra_steps, camera, step, given.target, given.confidence)
     and @extra_megabytes.equals(@extra_steps * step, per_megabyte)
     and @total_megabytes.equals(camera.buffer + @extra_steps * step, per_megabyte)
 }

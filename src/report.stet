@@ -1,7 +1,7 @@
 // Writes up the answers for a description.
 import unicode
 import ./advertised { Outlook, Rating }
-import ./answers { Answers }
+import ./answers { Findings }
 import ./camera { Count }
 import ./caution { Caution, enough_ticks }
 import ./description { Description }
@@ -17,18 +17,30 @@ pub fn write(text: Str, style: Style) -> Text {
   report.add("with a buffer of {megabytes(given.buffer)}\n")
   if given.grain is some(grain) { report.add("Rounded up to a grain of {megabytes(grain)}\n") }
   var summary: List<List<Text>> = [["Scene", "Card", "Count", "Reaches {given.target}"]]
+  var aligns: List<unicode.Align> = [
+    :left,
+    :left,
+    :right,
+    if style == :fractions { :left } else { :right },
+  ]
+  if found.rounded_down is not none {
+    summary[0].insert(3, "At most")
+    aligns.insert(3, :right)
+  }
+
   for scene_index, scene in given.scenes {
     for card_index, card in given.cards {
-      outlook = found.rating.outlooks[scene_index][card_index]
+      outlook = found.shown.rating.outlooks[scene_index][card_index]
+      at_most = found.rounded_down?.rating.outlooks[scene_index][card_index].count
       report.add("\nScene {scene.name}, card {card.name}\n{distribution.draw(outlook, style)}")
-      summary.push(summary_line(scene.name, card.name, outlook, given.target, style))
+      summary.push(summary_line(scene.name, card.name, outlook, at_most, given.target, style))
     }
   }
 
-  align: unicode.Align = if style == :fractions { :left } else { :right }
-  report.add("\n{unicode.format_table(summary, [:left, :left, :right, align])}\n")
-  report.add(count_line(given, found.rating))
-  report.add(memory_line(given, found))
+  report.add("\n{unicode.format_table(summary, aligns)}\n")
+  report.add(count_line(given, found.shown.rating))
+  report.add(memory_line(given, found.shown))
+  if found.rounded_down is some(down) { report.add(range_lines(found.shown, down)) }
   if found.caution is some(coarse) { report.add("\n{caution_lines(coarse).join("")}") }
   report
 }
@@ -37,15 +49,25 @@ fn summary_line(
   scene: Str,
   card: Str,
   outlook: Outlook,
+  at_most: Int?,
   target: Count,
   style: Style,
 ) -> List<Text> {
-  claim result.size == 4 and result[2] == signed_decimal(outlook.count)
-  claim if outlook.chance_of_reaching(target) returns chance {
-    style.shows_lasting(result[3], chance)
+  claim if at_most is some(count) {
+    result.size == 5 and result[3] == signed_decimal(count)
+  } else {
+    result.size == 4
   }
 
-  [scene, card, "{outlook.count}", style.lasting_text(outlook.chance_of_reaching(target))]
+  claim result[2] == signed_decimal(outlook.count)
+  claim if outlook.chance_of_reaching(target) returns chance {
+    style.shows_lasting(result[result.size - 1], chance)
+  }
+
+  var line: List<Text> = [scene, card, "{outlook.count}"]
+  if at_most is some(count) { line.push("{count}") }
+  line.push(style.lasting_text(outlook.chance_of_reaching(target)))
+  line
 }
 
 fn count_line(given: Description, rating: Rating) -> Text {
@@ -54,7 +76,7 @@ fn count_line(given: Description, rating: Rating) -> Text {
   "Advertised count at {confidence}% confidence: {frames(rating.count)}{limit}\n"
 }
 
-fn memory_line(given: Description, found: Answers) -> Text {
+fn memory_line(given: Description, found: Findings) -> Text {
   answer = if found.extra_megabytes.is_zero() {
     "none"
   } else {
@@ -62,6 +84,18 @@ fn memory_line(given: Description, found: Answers) -> Text {
   }
 
   "Extra memory to advertise {frames(given.target)}: {answer}\n"
+}
+
+// Rounding up gives the smaller count, and rounding down needs the less memory.
+fn range_lines(up: Findings, down: Findings) -> Text {
+  counts = range("{up.rating.count}", "{down.rating.count}")
+  memory = range(numbers.decimal(down.extra_megabytes), numbers.decimal(up.extra_megabytes))
+  "Without the grain, the count would be {counts}\n"
+    + "Without the grain, the extra memory would be {memory} MB\n"
+}
+
+fn range(low: Str, high: Str) -> Text {
+  if low == high { low } else { "from {low} to {high}" }
 }
 
 fn caution_lines(found: Caution) -> List<Text> {
