@@ -5,6 +5,7 @@
 part proofs/burst
 
 import big { Nat }
+import ./bins { Bins }
 import ./camera { Amount, Card, Count, Scene, StateOdds, Trial, Weight, max_number }
 import ./fraction { Fraction }
 import ./model { ways_from }
@@ -64,6 +65,7 @@ pub fn follow(trial: Trial, length: Count) -> List<Frame> {
       == frame.all_ways.value()
   }
 
+  sizes = bins.gather(trial)
   var frames = List<Frame>(), levels = Levels()
   var all_ways = as_nat(trial.card.first_tick.total_weight())
   spread(edit levels, 0, Nat.from_u64(1), trial.card.first_tick)
@@ -87,7 +89,7 @@ pub fn follow(trial: Trial, length: Count) -> List<Frame> {
     }
 
     var first_delayed = Nat.zero()
-    levels = after_picture(levels, trial, edit first_delayed)
+    levels = after_picture(levels, sizes, trial, edit first_delayed)
     all_ways = all_ways.mul(as_nat(trial.scene.total_weight()))
     proof with_no_frames_left(levels.entry_list(), trial, trial.card.ticks_per_frame)
     frames.push(Frame { first_delayed, on_time: count_ways(levels), all_ways })
@@ -134,7 +136,7 @@ fn after_rounding(levels: Levels, trial: Trial) -> Levels {
 }
 
 // Takes a picture, and adds the ways in which it doesn't fit to `delayed`.
-fn after_picture(levels: Levels, trial: Trial, edit delayed: Nat) -> Levels {
+fn after_picture(levels: Levels, sizes: Bins, trial: Trial, edit delayed: Nat) -> Levels {
   claim every frames in 0..=max_number {
     onward(result.entry_list(), trial, frames, trial.card.ticks_per_frame)
       == onward(levels.entry_list(), trial, frames + 1, 0)
@@ -156,14 +158,21 @@ fn after_picture(levels: Levels, trial: Trial, edit delayed: Nat) -> Levels {
         + total_ways(_rest.entry_list()) * model.picture_ways(trial)
       == (old delayed).value() + total_ways(levels.entry_list()) * model.picture_ways(trial)
 
-    add_picture(edit next, edit delayed, level, ways, trial)
+    add_picture(edit next, edit delayed, level, ways, sizes, trial)
   }
 
   next
 }
 
 // Tries each size of picture on top of one level.
-fn add_picture(edit next: Levels, edit delayed: Nat, level: Amount, ways: Ways, trial: Trial) {
+fn add_picture(
+  edit next: Levels,
+  edit delayed: Nat,
+  level: Amount,
+  ways: Ways,
+  sizes: Bins,
+  trial: Trial,
+) {
   claim every frames in 0..=max_number {
     onward(next.entry_list(), trial, frames, trial.card.ticks_per_frame)
       == onward(old next.entry_list(), trial, frames, trial.card.ticks_per_frame)
@@ -176,27 +185,20 @@ fn add_picture(edit next: Levels, edit delayed: Nat, level: Amount, ways: Ways, 
       + (old delayed).value()
       + (ways.writing.value() + ways.paused.value()) * model.picture_ways(trial)
 
-  for at, size in trial.scene.sizes {
+  for amount, weight in sizes {
     invariant every frames in 0..=max_number {
       onward(next.entry_list(), trial, frames, trial.card.ticks_per_frame)
         == onward(old next.entry_list(), trial, frames, trial.card.ticks_per_frame)
-          + ways.writing.value() * fitting(trial, trial.scene.sizes[..at], frames, level, false)
-          + ways.paused.value() * fitting(trial, trial.scene.sizes[..at], frames, level, true)
     }
 
     invariant total_ways(next.entry_list()) + delayed.value()
-      == total_ways(old next.entry_list())
-        + (old delayed).value()
-        + (ways.writing.value() + ways.paused.value()) * trial.scene.sizes[..at].sum(
-          each => each.weight
-        )
+      == total_ways(old next.entry_list()) + (old delayed).value()
 
-    filled = level + trial.rounding.apply(size.amount)
-    if filled <= trial.buffer {
-      reach(edit next, filled, ways.writing, size.weight, ways.paused, size.weight)
+    if level + amount <= trial.buffer {
+      reach(edit next, level + amount, ways.writing, weight, ways.paused, weight)
     } else {
-      add_product(edit delayed, ways.writing, size.weight)
-      add_product(edit delayed, ways.paused, size.weight)
+      add_product(edit delayed, ways.writing, weight)
+      add_product(edit delayed, ways.paused, weight)
     }
   }
 }

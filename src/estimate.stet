@@ -1,5 +1,6 @@
 // Estimates the odds in floating point, which is many times quicker than counting. An estimate only
 // tells the exact search where to look first, so a poor one costs time but changes no answer.
+import ./bins
 import ./camera { Amount, Confidence, Count, StateOdds, Trial }
 
 // No outcome that's possible is carried on with less of a chance than this. A float would round the
@@ -23,10 +24,10 @@ pub fn risk(trial: Trial, length: Count) -> F64 {
   Trial { scene, card, buffer, rounding } = trial
   var levels = Map<Amount, Chances>(), next = Map<Amount, Chances>(), delayed = 0.0
   spread(edit levels, 0, 1.0, card.first_tick)
-  total_weight = F64(scene.total_weight())
+  (sizes, total_weight) = (bins.gather(trial), F64(scene.total_weight()))
   for _ in 0..length {
-    for size in scene.sizes {
-      (amount, share) = (rounding.apply(size.amount), F64(size.weight) / total_weight)
+    for amount, weight in sizes {
+      share = F64(weight) / total_weight
       for level, chances in levels {
         if level + amount <= buffer {
           edit reached = next.get_or_insert(level + amount, Chances {})
