@@ -1,4 +1,5 @@
 // Works out everything that a report says, from a description.
+import parallel
 import ./advertised { Rating }
 import ./camera { Camera }
 import ./caution { Caution }
@@ -56,16 +57,19 @@ pub fn work_out(given: Description) -> Answers {
   }
 
   planned = plan.make(given)
-  shown = find(planned.camera, planned, given)
-  rounded_down: Findings? = if planned.camera.rounding is :up(grain) {
-    find(Camera { ..planned.camera, rounding: :down(grain) }, planned, given)
-  } else {
-    none
-  }
+  (shown, rounded_down) = parallel.both_complete(
+    () => find(planned.camera, planned, given),
+    () => find_rounded_down(planned, given),
+  )
 
   found = caution.find(given)
   proof caution.none_is_safe(found, given, planned)
   Answers { planned, shown, rounded_down, caution: found }
+}
+
+fn find_rounded_down(planned: Plan, given: Description) -> Findings? {
+  :up(grain) = planned.camera.rounding else return none
+  find(Camera { ..planned.camera, rounding: :down(grain) }, planned, given)
 }
 
 // `camera` is the planned one, with any rounding.
