@@ -15,9 +15,22 @@ from fractions import Fraction
 from types import SimpleNamespace
 
 MILLIONTH = Fraction(1, 10**6)
+BYTE = Fraction(1, 10**6)
 
 # How often the reports had each of the cases that few cameras reach.
 seen = Counter()
+
+
+class Camera(SimpleNamespace):
+    measured = []  # These are the positions of the scenes that are written as shots.
+    grain = None
+    direction = math.ceil  # This is the way that a grain rounds.
+
+    def changed(self, **changes):
+        return Camera(**{**vars(self), **changes})
+
+    def rounded(self, amount):
+        return self.direction(amount / self.grain) * self.grain if self.grain else amount
 
 
 def short_camera(rng):
@@ -38,7 +51,7 @@ def short_camera(rng):
             start=rng.choice(["writing", "paused", "either"]),
         )
 
-    return SimpleNamespace(
+    return Camera(
         buffer=Fraction(rng.randint(8, 60), 2), rate=rate, ticks=ticks, tick=tick, burst=burst,
         confidence=Fraction(rng.choice([1, 50, 75, 99, 100]), 100),
         target=rng.randint(1, burst), step=Fraction(rng.choice([1, 2, 7]), 2),
@@ -69,7 +82,7 @@ def rare_camera(rng):
             start=rng.choice(["writing", "either", None]),
         )
 
-    return SimpleNamespace(
+    return Camera(
         buffer=Fraction(rng.randint(4, 16)), rate=Fraction(10), ticks=ticks, tick=tick, burst=burst,
         confidence=1 - rng.choice([0, rare(), rare(), 5 * rare()]),
         target=rng.randint(1, min(burst, 12)), step=Fraction(rng.choice([1, 4])),
@@ -86,6 +99,24 @@ def borderline_camera(rng):
     return camera
 
 
+def measured_camera(rng):
+    """Returns a camera with a short burst, and shots that are given to the byte in some scenes."""
+    camera = short_camera(rng)
+    camera.measured = rng.choice([[0], [1], [0, 1], [0, 1]])
+    for index in set(camera.measured) & set(range(len(camera.scenes))):
+        sizes = [rng.randint(1, 12) + rng.choice([0, -1, 1, 456_789]) * BYTE for _ in range(3)]
+        shots = rng.choices(sizes, k=rng.randint(1, 7))
+        camera.scenes[index] = [(shot, Fraction(1, len(shots))) for shot in shots]
+    return camera
+
+
+def grainy_camera(rng):
+    """Returns any of those cameras with a grain, which may be finer or larger than all else."""
+    camera = rng.choice([short_camera, rare_camera, measured_camera, measured_camera])(rng)
+    camera.grain = Fraction(rng.choice(["0.000001", "0.3", "0.5", "1", "1", "2", "2.5", "7", "40"]))
+    return camera
+
+
 def describe(camera):
     lines = [
         f"buffer {camera.buffer * 1000} kB", f"frame-rate {camera.rate} fps",
@@ -93,12 +124,16 @@ def describe(camera):
         f"confidence {camera.confidence * 100}%", f"memory-step {camera.step} MB",
     ]
     for index, scene in enumerate(camera.scenes):
-        lines += [f"scene s{index}"] + [f"size {size} MB {chance}" for size, chance in scene]
+        lines += [f"scene s{index}"] + [
+            f"shot {size / BYTE} B" if index in camera.measured else f"size {size} MB {chance}"
+            for size, chance in scene
+        ]
     for index, card in enumerate(camera.cards):
         lines += [f"card c{index}", f"speed {card.speed} MB/s"]
         if card.spells:
             lines += [f"writes-for {card.spells[0]} s", f"pauses-for {card.spells[1] * 1000} ms"]
             lines += [f"starts {card.start}"] if card.start else []
+    lines += [f"grain {camera.grain} MB"] if camera.grain else []
     return "\n".join(lines)
 
 
@@ -114,10 +149,11 @@ def stalls(camera, scene, card, buffer):
         before, states, stall = states, Counter(), Fraction(0)
         for (used, is_paused), chance in before.items():
             for size, odds in scene:
-                if used + size > buffer:
+                filled = camera.rounded(used) + camera.rounded(size)
+                if filled > buffer:
                     stall += chance * odds
                 else:
-                    states[used + size, is_paused] += chance * odds
+                    states[filled, is_paused] += chance * odds
         result.append(stall)
 
         for _ in range(camera.ticks):
@@ -221,35 +257,57 @@ def caution_lines(camera):
     ]
 
 
-def report_lines(camera, pairs, extra, exact):
+def range_lines(counts, extras):
+    def span(ends):
+        low, high = map(decimal_text, sorted(ends))
+        return low if low == high else f"from {low} to {high}"
+
+    seen["the count is " + ("known" if counts[0] == counts[1] else "a range")] += 1
+    seen["the memory is " + ("known" if extras[0] == extras[1] else "a range")] += 1
+    return [
+        f"Without the grain, the count would be {span(counts)}",
+        f"Without the grain, the extra memory would be {span(extras)} MB",
+    ]
+
+
+def report_lines(camera, pairs, extra, down, exact):
+    """`down` has the pairs and the extra memory of the rounded-down burst, if there's a grain."""
     lines = [
         f"Bursts of {frames_text(camera.burst)} at {decimal_text(camera.rate)} fps, "
         f"with a buffer of {decimal_text(camera.buffer)} MB"
     ]
-    summary = [f"Scene Card Count Reaches {camera.target}"]
+    lines += [f"Rounded up to a grain of {decimal_text(camera.grain)} MB"] if down else []
+    summary = [f"Scene Card Count {'At most' if down else ''} Reaches {camera.target}"]
     for index, pair in enumerate(pairs):
         scene, card = divmod(index, len(camera.cards))
         own_count = count(camera, [pair])
         lines += ["", f"Scene s{scene}, card c{card}", *table_lines(pair, own_count, exact)]
         reaches = chance_text(1 - sum(pair[:camera.target]), math.floor, exact)
-        summary.append(f"s{scene} c{card} {own_count} {reaches}")
+        at_most = count(camera, [down.pairs[index]]) if down else ""
+        summary.append(f"s{scene} c{card} {own_count} {at_most} {reaches}")
 
     advertised = count(camera, pairs)
     memory = f"{decimal_text(extra)} MB, for a buffer of {decimal_text(camera.buffer + extra)} MB"
+    ranges = down and range_lines((advertised, count(camera, down.pairs)), (extra, down.extra))
     return lines + [
         "", *summary, "",
         f"Advertised count at {decimal_text(camera.confidence * 100)}% confidence: "
         + frames_text(advertised) + (", which is the whole burst" * (advertised == camera.burst)),
         f"Extra memory to advertise {frames_text(camera.target)}: {memory if extra else 'none'}",
-        *caution_lines(camera),
+        *(ranges or []), *caution_lines(camera),
     ]
 
 
-def checked_extra_memory(camera, line):
-    """Returns the extra memory that the line gives, once it's seen to be the least that will do."""
-    answer = line.split(": ")[1].split()[0]
-    extra = Fraction(0 if answer == "none" else answer)
-    shorter = SimpleNamespace(**{**vars(camera), "burst": camera.target})
+def first_number(lines, start):
+    """Returns the first number that follows these words, on the line that begins with them."""
+    [line] = [line for line in lines if line.startswith(start)]
+    answer = line[len(start):].replace("from", "").split()[0]
+    return Fraction(0 if answer == "none" else answer)
+
+
+def checked_extra_memory(camera, extra):
+    """Returns the extra memory that a report gives, once it's seen to be the least that will do."""
+    shorter = camera.changed(burst=camera.target)
 
     def is_enough(more):
         return count(shorter, all_stalls(shorter, camera.buffer + more)) == camera.target
@@ -259,22 +317,49 @@ def checked_extra_memory(camera, line):
     return extra
 
 
+def run(camera, *options):
+    command = [os.environ["PROGRAM"], *options, "-"]
+    return subprocess.check_output(command, input=describe(camera), text=True).splitlines()
+
+
 def check(camera):
-    pairs = all_stalls(camera, camera.buffer)
-    extra = None
-    for options in [], ["--exact"]:
-        command = [os.environ["PROGRAM"], *options, "-"]
-        lines = subprocess.check_output(command, input=describe(camera), text=True).splitlines()
-        if extra is None:
-            [line] = [line for line in lines if line.startswith("Extra memory")]
-            extra = checked_extra_memory(camera, line)
-        expected = report_lines(camera, pairs, extra, exact=bool(options))
+    """Returns the odds and the extra memory that the report was seen to have."""
+    reports = {False: run(camera), True: run(camera, "--exact")}
+
+    def found(burst, start):
+        extra = checked_extra_memory(burst, first_number(reports[False], start))
+        return SimpleNamespace(pairs=all_stalls(burst, camera.buffer), extra=extra)
+
+    shown = found(camera, f"Extra memory to advertise {frames_text(camera.target)}:")
+    down = camera.grain and found(
+        camera.changed(direction=math.floor), "Without the grain, the extra memory would be"
+    )
+    for exact, lines in reports.items():
+        expected = report_lines(camera, shown.pairs, shown.extra, down, exact)
         assert len(lines) == len(expected), (lines, expected)
         for line, wanted in zip(lines, expected):
             assert line.split() == wanted.split(), (line, wanted)
+    if down:
+        check_is_safe(camera, shown, down)
+    return shown
 
 
-for make_camera, cameras in (short_camera, 200), (rare_camera, 120), (borderline_camera, 40):
+def check_is_safe(camera, up, down):
+    """Takes the grain out of the description, and compares the program's two reports."""
+    plain = check(camera.changed(grain=None))
+    assert down.extra <= plain.extra <= up.extra
+    for high, middle, low in zip(up.pairs, plain.pairs, down.pairs):
+        assert count(camera, [high]) <= count(camera, [middle]) <= count(camera, [low])
+        for frame in range(camera.burst):
+            assert sum(high[:frame + 1]) >= sum(middle[:frame + 1])
+            seen["a grain raises one frame's chance"] += high[frame] > middle[frame]
+            seen["a grain lowers one frame's chance"] += high[frame] < middle[frame]
+
+
+for make_camera, cameras in [
+    (short_camera, 200), (rare_camera, 120), (borderline_camera, 40), (measured_camera, 40),
+    (grainy_camera, 120),
+]:
     for seed in range(cameras):
         camera = make_camera(random.Random(seed))
         try:
@@ -290,5 +375,7 @@ for case in [
     "a stall is nearly impossible", "a stall is nearly certain",
     "lasting is nearly impossible", "lasting is nearly certain",
     "0 of 2 cards are coarse", "1 of 2 cards are coarse", "2 of 2 cards are coarse",
+    "the count is known", "the count is a range", "the memory is known", "the memory is a range",
+    "a grain raises one frame's chance", "a grain lowers one frame's chance",
 ]:
     assert seen[case] >= 3, (case, seen)
