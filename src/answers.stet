@@ -31,16 +31,7 @@ pub fn work_out(given: Description) -> Answers {
   }
 
   claim if succeeds {
-    if result.planned.camera.rounding is :up(grain) {
-      result.rounded_down is some(findings)
-        and findings.are_for(
-          Camera { ..result.planned.camera, rounding: :down(grain) },
-          result.planned,
-          given,
-        )
-    } else {
-      result.rounded_down is none
-    }
+    are_rounded_down_for(result.rounded_down, result.planned, given)
   }
 
   claim if succeeds { caution.is_caution_for(result.caution, given) }
@@ -68,6 +59,9 @@ pub fn work_out(given: Description) -> Answers {
 }
 
 fn find_rounded_down(planned: Plan, given: Description) -> Findings? {
+  proved require conversion.is_plan_for(planned, given)
+  claim if succeeds { are_rounded_down_for(result, planned, given) }
+
   :up(grain) = planned.camera.rounding else return none
   find(Camera { ..planned.camera, rounding: :down(grain) }, planned, given)
 }
@@ -101,6 +95,13 @@ spec fn Findings.are_for(self, camera: Camera, planned: Plan, given: Description
     and memory.are_fewest_steps(@extra_steps, camera, step, given.target, given.confidence)
     and @extra_megabytes.equals(@extra_steps * step, per_megabyte)
     and @total_megabytes.equals(camera.buffer + @extra_steps * step, per_megabyte)
+}
+
+// Whether there are findings just if there's a grain, and they're for rounding down to it.
+spec fn are_rounded_down_for(found: Findings?, planned: Plan, given: Description) -> Bool {
+  :up(grain) = planned.camera.rounding else return found is none
+  found is some(findings)
+    and findings.are_for(Camera { ..planned.camera, rounding: :down(grain) }, planned, given)
 }
 
 proof fn in_units(given: Description, planned: Plan, steps: Int, extra: Fraction, total: Fraction) {

@@ -1,15 +1,28 @@
 // Gathers a scene's pictures by their rounded size, so that the work for each frame depends on how
 // many sizes there are, and not on how many shots.
-import ./camera { Trial, Weight }
+part proofs/bins
 
-// The total weight of the pictures that have each size, once they're rounded.
-pub type Bins = Map<Int, Weight>
+import ./camera { PictureSize, Trial, Weight, max_number }
+import ./model { rounded, ways_from }
+import ./proofs/longer_bursts
 
-pub fn gather(trial: Trial) -> Bins {
-  var bins = Bins()
-  for size in trial.scene.sizes {
-    bins.get_or_insert(trial.rounding.apply(size.amount), 0) += size.weight
+// A rounded size, and the total weight of the pictures that have it.
+pub type Bin = MapEntry<Int, Weight>
+
+pub fn gather(trial: Trial) -> List<Bin> {
+  claim are_for(result, trial)
+
+  var bins = Map<Int, Weight>()
+  for at, size in trial.scene.sizes {
+    invariant stand_for(bins.entry_list(), trial.scene.sizes[..at], trial)
+
+    spec before = bins.entry_list()
+    amount = trial.rounding.apply(size.amount)
+    bins.get_or_insert(amount, 0) += size.weight
+    prove identical(bins.entry_list(), map_with_entry(before, amount, bins[amount]))
+    proof one_more_size(before, trial, at, bins[amount])
   }
 
-  bins
+  proof all_sizes(bins.entry_list(), trial)
+  bins.entry_list()
 }

@@ -1,8 +1,9 @@
 import ./camera { Rounding }
 import ./samples { even_scene, steady_card }
 
-fn gathered(amounts: [Int], rounding: Rounding) -> Bins {
-  gather(Trial { scene: even_scene(amounts), card: steady_card(0), buffer: 0, rounding })
+fn gathered(amounts: [Int], rounding: Rounding) -> Map<Int, Weight> {
+  trial = Trial { scene: even_scene(amounts), card: steady_card(0), buffer: 0, rounding }
+  Map.of(gather(trial), bin => (bin.key, bin.value))
 }
 
 test "pictures share a bin just if they round to the same size" {

@@ -5,7 +5,7 @@
 part proofs/burst
 
 import big { Nat }
-import ./bins { Bins }
+import ./bins { Bin, ways_through }
 import ./camera { Amount, Card, Count, Scene, StateOdds, Trial, Weight, max_number }
 import ./fraction { Fraction }
 import ./model { ways_from }
@@ -70,7 +70,7 @@ pub fn follow(trial: Trial, length: Count) -> List<Frame> {
   var all_ways = as_nat(trial.card.first_tick.total_weight())
   spread(edit levels, 0, Nat.from_u64(1), trial.card.first_tick)
   for done in 0..length {
-    invariant frames.size == done
+    invariant frames.size == done and are_rounded(levels, trial)
     invariant every more in 1..=max_number - done {
       onward(levels.entry_list(), trial, more, 0) == model.lasting_ways(trial, done + more)
     }
@@ -110,6 +110,7 @@ fn wait_for_next_frame(edit levels: Levels, edit all_ways: Nat, trial: Trial) {
 
   claim total_ways(levels.entry_list()) == total_ways(old levels.entry_list()) * growth
   claim all_ways.value() == (old all_ways).value() * growth
+  claim are_rounded(levels, trial)
 
   ticks = trial.card.ticks_per_frame
   for done in 0..ticks {
@@ -127,8 +128,23 @@ fn wait_for_next_frame(edit levels: Levels, edit all_ways: Nat, trial: Trial) {
 
 // Rounds what the buffer holds, now that a frame is due.
 fn after_rounding(levels: Levels, trial: Trial) -> Levels {
+  claim are_rounded(result, trial)
+  claim total_ways(result.entry_list()) == total_ways(levels.entry_list())
+  claim every frames in 1..=max_number {
+    onward(result.entry_list(), trial, frames, 0) == onward(levels.entry_list(), trial, frames, 0)
+  }
+
   var next = Levels()
   for level, ways in levels {
+    invariant are_rounded(next, trial)
+    invariant total_ways(next.entry_list()) + total_ways(_rest.entry_list())
+      == total_ways(levels.entry_list())
+    invariant every frames in 1..=max_number {
+      onward(next.entry_list(), trial, frames, 0) + onward(_rest.entry_list(), trial, frames, 0)
+        == onward(levels.entry_list(), trial, frames, 0)
+    }
+
+    proof rounding_once_is_enough(trial, level)
     reach(edit next, trial.rounding.apply(level), ways.writing, 1, ways.paused, 1)
   }
 
@@ -136,7 +152,8 @@ fn after_rounding(levels: Levels, trial: Trial) -> Levels {
 }
 
 // Takes a picture, and adds the ways in which it doesn't fit to `delayed`.
-fn after_picture(levels: Levels, sizes: Bins, trial: Trial, edit delayed: Nat) -> Levels {
+fn after_picture(levels: Levels, sizes: [Bin], trial: Trial, edit delayed: Nat) -> Levels {
+  proved require bins.are_for(sizes, trial), are_rounded(levels, trial)
   claim every frames in 0..=max_number {
     onward(result.entry_list(), trial, frames, trial.card.ticks_per_frame)
       == onward(levels.entry_list(), trial, frames + 1, 0)
@@ -170,9 +187,10 @@ fn add_picture(
   edit delayed: Nat,
   level: Amount,
   ways: Ways,
-  sizes: Bins,
+  sizes: [Bin],
   trial: Trial,
 ) {
+  proved require bins.are_for(sizes, trial), model.rounded(level, trial.rounding) == level
   claim every frames in 0..=max_number {
     onward(next.entry_list(), trial, frames, trial.card.ticks_per_frame)
       == onward(old next.entry_list(), trial, frames, trial.card.ticks_per_frame)
@@ -185,15 +203,20 @@ fn add_picture(
       + (old delayed).value()
       + (ways.writing.value() + ways.paused.value()) * model.picture_ways(trial)
 
-  for amount, weight in sizes {
+  for at, size in sizes {
     invariant every frames in 0..=max_number {
       onward(next.entry_list(), trial, frames, trial.card.ticks_per_frame)
         == onward(old next.entry_list(), trial, frames, trial.card.ticks_per_frame)
+          + ways.writing.value() * ways_through(sizes[..at], trial, frames, level, false)
+          + ways.paused.value() * ways_through(sizes[..at], trial, frames, level, true)
     }
 
     invariant total_ways(next.entry_list()) + delayed.value()
-      == total_ways(old next.entry_list()) + (old delayed).value()
+      == total_ways(old next.entry_list())
+        + (old delayed).value()
+        + (ways.writing.value() + ways.paused.value()) * bins.total_weight(sizes[..at])
 
+    (amount, weight) = (size.key, size.value)
     if level + amount <= trial.buffer {
       reach(edit next, level + amount, ways.writing, weight, ways.paused, weight)
     } else {
@@ -268,6 +291,8 @@ fn reach(
     == total_ways(old levels.entry_list())
       + writing.value() * writing_weight
       + paused.value() * paused_weight
+
+  claim every other, _ in levels { other == level or (old levels).has(other) }
 
   edit reached = levels.get_or_insert(level, Ways {})
   add_product(edit reached.writing, writing, writing_weight)

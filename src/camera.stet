@@ -2,6 +2,7 @@
 // divides every size, and chances as weights.
 import big { Nat }
 import ./fraction { Fraction }
+import ./model
 
 // The largest amount or weight. It leaves room to add a few of them in an Int.
 pub const max_number = 1 << 60
@@ -50,6 +51,8 @@ pub type Rounding = exact | up(Count) | down(Count)
 
 // The result may be too large for an Amount, and then it fits in no buffer.
 pub fn Rounding.apply(self, amount: Amount) -> Int {
+  claim result == model.rounded(amount, self)
+
   match self {
     :exact => amount
     :up(grain) => amount.round_up(grain)

@@ -26,8 +26,8 @@ pub fn risk(trial: Trial, length: Count) -> F64 {
   spread(edit levels, 0, 1.0, card.first_tick)
   (sizes, total_weight) = (bins.gather(trial), F64(scene.total_weight()))
   for _ in 0..length {
-    for amount, weight in sizes {
-      share = F64(weight) / total_weight
+    for size in sizes {
+      (amount, share) = (size.key, F64(size.value) / total_weight)
       for level, chances in levels {
         if level + amount <= buffer {
           edit reached = next.get_or_insert(level + amount, Chances {})

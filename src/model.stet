@@ -7,6 +7,7 @@ import ./proofs/longer_bursts
 
 // What an amount counts as: itself, or the nearest multiple of the grain on the given side of it.
 pub spec fn rounded(amount: Int, rounding: Rounding) -> Int {
+  claim if amount >= 0 { result >= 0 }
   claim match rounding {
     :exact => result == amount
     :up(grain) => result.floor_mod(grain) == 0 and amount <= result < amount + grain

@@ -18,20 +18,9 @@ spec fn total_ways(entries: [Entry]) -> Int {
   entries.sum(entry => entry.value.writing.value() + entry.value.paused.value())
 }
 
-// The ways onward from one state, if the picture that's due has one of `sizes`.
-spec fn fitting(
-  trial: Trial,
-  sizes: [camera.PictureSize],
-  frames: Int,
-  level: Int,
-  is_paused: Bool,
-) -> Int {
-  sizes.sum(size => if level + size.amount <= trial.buffer {
-    size.weight
-      * ways_from(trial, frames, trial.card.ticks_per_frame, level + size.amount, is_paused)
-  } else {
-    0
-  })
+// Whether rounding would leave every one of these levels as it is.
+spec fn are_rounded(levels: Levels, trial: Trial) -> Bool {
+  every level, _ in levels { model.rounded(level, trial.rounding) == level }
 }
 
 proof fn with_no_frames_left(entries: [Entry], trial: Trial, ticks: Int) {
@@ -55,5 +44,17 @@ proof fn one_level_grows(entries: [Entry], level: Amount, after: Ways, writing: 
     }
   } by {
     map_sum_with(entries, level, after, entry => onward_from(entry, trial, frames, ticks))
+  }
+}
+
+// A level that's been rounded stays as it is, and has the same ways through a frame that's due.
+proof fn rounding_once_is_enough(trial: Trial, level: Int) {
+  spec held = model.rounded(level, trial.rounding)
+
+  claim model.rounded(held, trial.rounding) == held
+  claim every frames in 1..=max_number {
+    every is_paused: Bool {
+      ways_from(trial, frames, 0, held, is_paused) == ways_from(trial, frames, 0, level, is_paused)
+    }
   }
 }

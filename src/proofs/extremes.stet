@@ -1,10 +1,12 @@
 // Checks the model itself against two things that are true of any camera, whatever its odds.
 part of model
 
-// A buffer never takes more than it can hold, plus what the card could have written by then.
+// A buffer never takes more than it can hold, plus what the card could have written by then. Only
+// rounding down can lose some of what it holds.
 pub proof fn too_much_always_stalls(trial: Trial, frames: Int, smallest: Amount) {
   spec per_frame = trial.card.ticks_per_frame * trial.card.written_per_tick
 
+  require trial.rounding is not :down(_)
   require frames >= 1, every size in trial.scene.sizes { size.amount >= smallest }
   require frames * smallest > trial.buffer + (frames - 1) * per_frame
 
@@ -14,8 +16,9 @@ pub proof fn too_much_always_stalls(trial: Trial, frames: Int, smallest: Amount)
   overflows(trial, frames, 0, 0, true, smallest)
 }
 
-// Pictures that would all fit together are never delayed.
+// Pictures that would all fit together are never delayed, unless they're rounded up.
 pub proof fn enough_room_never_stalls(trial: Trial, frames: Int, largest: Amount) {
+  require trial.rounding is not :up(_)
   require frames >= 1, every size in trial.scene.sizes { size.amount <= largest }
   require frames * largest <= trial.buffer
   claim lasting_ways(trial, frames) == all_ways(trial, frames)
@@ -35,6 +38,7 @@ proof fn overflows(
 ) {
   spec card = trial.card
 
+  require trial.rounding is not :down(_)
   require frames >= 1, ticks >= 0, every size in trial.scene.sizes { size.amount >= smallest }
   require level + frames * smallest
     > trial.buffer + (ticks + (frames - 1) * card.ticks_per_frame) * card.written_per_tick
@@ -49,9 +53,22 @@ proof fn overflows(
     overflows(trial, frames, ticks - 1, left, true, smallest)
   } else if frames > 1 {
     prove every size in trial.scene.sizes {
-      ways_from(trial, frames - 1, card.ticks_per_frame, level + size.amount, is_paused) == 0
+      ways_from(
+        trial,
+        frames - 1,
+        card.ticks_per_frame,
+        longer_bursts.level_with(size, trial, level),
+        is_paused,
+      ) == 0
     } by {
-      overflows(trial, frames - 1, card.ticks_per_frame, level + size.amount, is_paused, smallest)
+      overflows(
+        trial,
+        frames - 1,
+        card.ticks_per_frame,
+        longer_bursts.level_with(size, trial, level),
+        is_paused,
+        smallest,
+      )
     }
   }
 }
@@ -78,6 +95,7 @@ proof fn all_fit(
 ) {
   spec card = trial.card
 
+  require trial.rounding is not :up(_)
   require frames >= 0,
     ticks >= 0,
     level >= 0,
@@ -97,7 +115,14 @@ proof fn all_fit(
     prove every size in trial.scene.sizes {
       longer_bursts.ways_with(size, trial, frames - 1, level, is_paused) == rest * size.weight
     } by {
-      all_fit(trial, frames - 1, card.ticks_per_frame, level + size.amount, is_paused, largest)
+      all_fit(
+        trial,
+        frames - 1,
+        card.ticks_per_frame,
+        longer_bursts.level_with(size, trial, level),
+        is_paused,
+        largest,
+      )
     }
 
     sum_scaled(

@@ -1,6 +1,8 @@
 // Shows that a longer burst is never likelier to last.
 import ../camera { Confidence, PictureSize, Trial }
-import ../model { all_ways, lasting_ways, meets, period_ways, picture_ways, tick_ways, ways_from }
+import ../model {
+  all_ways, lasting_ways, meets, period_ways, picture_ways, rounded, tick_ways, ways_from,
+}
 
 pub proof fn longer_fails_too(trial: Trial, frames: Int, longer: Int, confidence: Confidence) {
   require 1 <= frames <= longer, not meets(trial, frames, confidence)
@@ -66,13 +68,14 @@ proof fn one_more_frame(trial: Trial, frames: Int, ticks: Int, level: Int, is_pa
   } else {
     wait = trial.card.ticks_per_frame
     prove every size in trial.scene.sizes {
-      ways_from(trial, frames, wait, level + size.amount, is_paused)
-        <= ways_from(trial, frames - 1, wait, level + size.amount, is_paused) * period_ways(trial)
+      ways_from(trial, frames, wait, level_with(size, trial, level), is_paused)
+        <= ways_from(trial, frames - 1, wait, level_with(size, trial, level), is_paused)
+          * period_ways(trial)
     } by {
       if frames > 1 {
-        one_more_frame(trial, frames - 1, wait, level + size.amount, is_paused)
+        one_more_frame(trial, frames - 1, wait, level_with(size, trial, level), is_paused)
       } else {
-        one_frame(trial, wait, level + size.amount, is_paused)
+        one_frame(trial, wait, level_with(size, trial, level), is_paused)
       }
     }
 
@@ -86,6 +89,11 @@ proof fn one_more_frame(trial: Trial, frames: Int, ticks: Int, level: Int, is_pa
   }
 }
 
+// What the buffer would hold with a picture of this size on top of `level`.
+pub spec fn level_with(size: PictureSize, trial: Trial, level: Int) -> Int {
+  rounded(level, trial.rounding) + rounded(size.amount, trial.rounding)
+}
+
 // The ways through a picture of this size, and `frames` more.
 pub spec fn ways_with(
   size: PictureSize,
@@ -94,8 +102,14 @@ pub spec fn ways_with(
   level: Int,
   is_paused: Bool,
 ) -> Int {
-  if level + size.amount > trial.buffer { return 0 }
-  size.weight * ways_from(trial, frames, trial.card.ticks_per_frame, level + size.amount, is_paused)
+  if level_with(size, trial, level) > trial.buffer { return 0 }
+  size.weight * ways_from(
+    trial,
+    frames,
+    trial.card.ticks_per_frame,
+    level_with(size, trial, level),
+    is_paused,
+  )
 }
 
 pub proof fn by_size(trial: Trial, frames: Int, level: Int, is_paused: Bool) {
