@@ -1,13 +1,17 @@
 // Works out everything that a report says, from a description.
+part proofs/answers
+
 import parallel
 import ./advertised { Rating }
-import ./camera { Camera }
+import ./camera { Camera, Rounding, Trial, max_number }
 import ./caution { Caution }
 import ./conversion
 import ./description { Description }
 import ./fraction { Fraction, whole }
 import ./memory
+import ./model
 import ./plan { Plan }
+import ./proofs/safe_grain
 
 pub data Answers {
   planned: Plan,
@@ -34,6 +38,11 @@ pub fn work_out(given: Description) -> Answers {
     are_rounded_down_for(result.rounded_down, result.planned, given)
   }
 
+  // A grain never makes a burst look safer.
+  claim if succeeds {
+    result.never_lasts_more_often() and result.has_ranges_for(given)
+  }
+
   claim if succeeds { caution.is_caution_for(result.caution, given) }
 
   // Odds that come with no caution were never worked out from a spell of just a few ticks.
@@ -55,7 +64,9 @@ pub fn work_out(given: Description) -> Answers {
 
   found = caution.find(given)
   proof caution.none_is_safe(found, given, planned)
-  Answers { planned, shown, rounded_down, caution: found }
+  all = Answers { planned, shown, rounded_down, caution: found }
+  proof grain_is_safe(all, given)
+  all
 }
 
 fn find_rounded_down(planned: Plan, given: Description) -> Findings? {
@@ -102,6 +113,49 @@ spec fn are_rounded_down_for(found: Findings?, planned: Plan, given: Description
   :up(grain) = planned.camera.rounding else return found is none
   found is some(findings)
     and findings.are_for(Camera { ..planned.camera, rounding: :down(grain) }, planned, given)
+}
+
+// Whether no chance of lasting, for any scene on any card, is higher than it is with no rounding.
+spec fn Answers.never_lasts_more_often(self) -> Bool {
+  camera = @planned.camera
+  every scene in camera.scenes {
+    every card in camera.cards {
+      every frames in 1..=max_number {
+        is_no_likelier(
+          Trial { scene, card, buffer: camera.buffer, rounding: camera.rounding },
+          frames,
+        )
+      }
+    }
+  }
+}
+
+spec fn is_no_likelier(trial: Trial, frames: Int) -> Bool {
+  unrounded = Trial { ..trial, rounding: :exact }
+  model.lasting_ways(trial, frames) <= model.lasting_ways(unrounded, frames)
+    and model.all_ways(trial, frames) == model.all_ways(unrounded, frames)
+}
+
+// Whether the right findings for the unrounded burst lie between those for the two rounded ones.
+spec fn Answers.has_ranges_for(self, given: Description) -> Bool {
+  down = @rounded_down else return given.grain is none
+  every exact: Findings {
+    if exact.are_for(Camera { ..@planned.camera, rounding: :exact }, @planned, given) {
+      @shown.are_no_better_than(exact) and exact.are_no_better_than(down)
+    }
+  }
+}
+
+// Whether no count is higher than the other's, and the extra memory is no less.
+spec fn Findings.are_no_better_than(self, other: Findings) -> Bool {
+  (extra, other_extra) = (@extra_megabytes, other.extra_megabytes)
+  @rating.count <= other.rating.count
+    and extra.top() * other_extra.bottom() >= other_extra.top() * extra.bottom()
+    and @rating.outlooks.size == other.rating.outlooks.size
+    and every s, row in @rating.outlooks {
+      row.size == other.rating.outlooks[s].size
+        and every c, outlook in row { outlook.count <= other.rating.outlooks[s][c].count }
+    }
 }
 
 proof fn in_units(given: Description, planned: Plan, steps: Int, extra: Fraction, total: Fraction) {

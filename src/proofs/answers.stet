@@ -1,0 +1,93 @@
+// Shows that the answers without a grain lie between those that round up and down.
+part of answers
+
+proof fn grain_is_safe(found: Answers, given: Description) {
+  spec camera = found.planned.camera
+
+  require conversion.is_plan_for(found.planned, given),
+    found.shown.are_for(camera, found.planned, given)
+  require are_rounded_down_for(found.rounded_down, found.planned, given)
+
+  claim found.never_lasts_more_often()
+  claim found.has_ranges_for(given)
+
+  prove every scene in camera.scenes {
+    every card in camera.cards {
+      every frames in 1..=max_number {
+        is_no_likelier(
+          Trial { scene, card, buffer: camera.buffer, rounding: camera.rounding },
+          frames,
+        )
+      }
+    }
+  } by {
+    spec trial = Trial { scene, card, buffer: camera.buffer, rounding: camera.rounding }
+    safe_grain.lasts_no_more_often(trial, Trial { ..trial, rounding: :exact }, frames)
+  }
+
+  spec unrounded = Camera { ..camera, rounding: :exact }
+  if camera.rounding is :up(grain) and found.rounded_down is some(down) {
+    prove every exact: Findings {
+      if exact.are_for(unrounded, found.planned, given) {
+        found.shown.are_no_better_than(exact) and exact.are_no_better_than(down)
+      }
+    } by {
+      harsher_is_no_better(found.shown, exact, camera, :exact, found.planned, given)
+      harsher_is_no_better(exact, down, unrounded, :down(grain), found.planned, given)
+    }
+  }
+}
+
+proof fn harsher_is_no_better(
+  harsh: Findings,
+  mild: Findings,
+  camera: Camera,
+  rounding: Rounding,
+  planned: Plan,
+  given: Description,
+) {
+  spec milder = Camera { ..camera, rounding }
+  spec (buffer, confidence) = (camera.buffer, given.confidence)
+
+  require safe_grain.is_harsher(camera.rounding, rounding)
+  require harsh.are_for(camera, planned, given), mild.are_for(milder, planned, given)
+
+  claim harsh.are_no_better_than(mild)
+
+  // Whatever the harsher burst reaches, with whatever memory, the milder one reaches too.
+  safe_grain.milder_advertises_too(camera, rounding, buffer, harsh.rating.count, confidence)
+  prove harsh.rating.count <= mild.rating.count
+  safe_grain.milder_advertises_too(
+    camera,
+    rounding,
+    buffer + harsh.extra_steps * planned.memory_step,
+    given.target,
+    confidence,
+  )
+  prove harsh.extra_steps >= mild.extra_steps
+  prove harsh.extra_steps * planned.memory_step >= mild.extra_steps * planned.memory_step
+  no_less(
+    harsh.extra_megabytes,
+    mild.extra_megabytes,
+    harsh.extra_steps * planned.memory_step,
+    mild.extra_steps * planned.memory_step,
+    planned.per_megabyte.value(),
+  )
+  prove every s, scene in camera.scenes {
+    every c, card in camera.cards {
+      harsh.rating.outlooks[s][c].count <= mild.rating.outlooks[s][c].count
+    }
+  } by {
+    safe_grain.milder_meets_too(
+      Trial { scene, card, buffer, rounding: camera.rounding },
+      Trial { scene, card, buffer, rounding },
+      harsh.rating.outlooks[s][c].count,
+      confidence,
+    )
+  }
+}
+
+proof fn no_less(more: Fraction, less: Fraction, more_units: Int, less_units: Int, unit: Int) {
+  require more.equals(more_units, unit), less.equals(less_units, unit), more_units >= less_units
+  claim more.top() * less.bottom() >= less.top() * more.bottom()
+}
