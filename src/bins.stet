@@ -14,12 +14,12 @@ pub fn gather(trial: Trial) -> List<Bin> {
 
   var bins = Map<Int, Weight>()
   for at, size in trial.scene.sizes {
+    // The bins have the same odds as the pictures that have been gathered so far.
     invariant stand_for(bins.entry_list(), trial.scene.sizes[..at], trial)
 
     spec before = bins.entry_list()
     amount = trial.rounding.apply(size.amount)
     bins.get_or_insert(amount, 0) += size.weight
-    prove identical(bins.entry_list(), map_with_entry(before, amount, bins[amount]))
     proof one_more_size(before, trial, at, bins[amount])
   }
 

@@ -136,7 +136,6 @@ fn after_rounding(levels: Levels, trial: Trial) -> Levels {
 
   var next = Levels()
   for level, ways in levels {
-    invariant are_rounded(next, trial)
     invariant total_ways(next.entry_list()) + total_ways(_rest.entry_list())
       == total_ways(levels.entry_list())
     invariant every frames in 1..=max_number {

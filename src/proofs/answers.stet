@@ -56,7 +56,6 @@ proof fn harsher_is_no_better(
 
   // Whatever the harsher burst reaches, with whatever memory, the milder one reaches too.
   safe_grain.milder_advertises_too(camera, rounding, buffer, harsh.rating.count, confidence)
-  prove harsh.rating.count <= mild.rating.count
   safe_grain.milder_advertises_too(
     camera,
     rounding,
@@ -64,8 +63,6 @@ proof fn harsher_is_no_better(
     given.target,
     confidence,
   )
-  prove harsh.extra_steps >= mild.extra_steps
-  prove harsh.extra_steps * planned.memory_step >= mild.extra_steps * planned.memory_step
   no_less(
     harsh.extra_megabytes,
     mild.extra_megabytes,

@@ -104,7 +104,6 @@ proof fn all_sizes(bins: [Bin], trial: Trial) {
       }
     }
   } by {
-    longer_bursts.by_size(trial, frames, level, is_paused)
     prove ways_through(bins, trial, frames, level, is_paused)
       == ways_among(trial.scene.sizes, trial, frames, level, is_paused)
   }

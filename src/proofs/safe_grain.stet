@@ -22,7 +22,6 @@ pub proof fn lasts_no_more_often(harsh: Trial, mild: Trial, frames: Int) {
 
   stays_fuller(harsh, mild, frames, 0, 0, 0, false)
   stays_fuller(harsh, mild, frames, 0, 0, 0, true)
-  same_ways_in_all(harsh, mild, frames)
 }
 
 pub proof fn milder_meets_too(harsh: Trial, mild: Trial, frames: Int, confidence: Confidence) {
@@ -58,11 +57,6 @@ pub proof fn milder_advertises_too(
       confidence,
     )
   }
-}
-
-proof fn same_ways_in_all(harsh: Trial, mild: Trial, frames: Int) {
-  require is_harsher_trial(harsh, mild)
-  claim all_ways(harsh, frames) == all_ways(mild, frames)
 }
 
 // Given the same pictures and the same pauses, the harsher buffer always holds at least as much.
