@@ -59,4 +59,5 @@ The owner has settled the first five, and README.md says what each costs.
 - A description is refused if a count, an amount in the unit that divides all the amounts, or the
   common denominator of a scene's or a card's chances is above 2^60. That unit is the largest
   that also divides 1 MB, and the limit covers the buffer that the target needs too. The grain and
-  each shot count as amounts, as they're written. A size may pass the limit by being rounded up.
+  each shot count as amounts, as they're written. A size isn't refused for passing the limit only
+  once it's rounded up.

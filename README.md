@@ -8,6 +8,7 @@ that can be advertised, and the extra memory that a target count needs.
     out/stutter examples/pocket.camera
     out/stutter --exact examples/pocket.camera   # fractions in place of percentages
     out/stutter - < examples/sports.camera       # a realistic size, from standard input
+    out/stutter examples/measured.camera         # measured pictures, with a grain
 
 It exits with 1 for a mistake in the description, 2 for a wrong command line or a file that can't be
 read, and 3 if the output couldn't be written.
@@ -45,7 +46,7 @@ This is examples/pocket.camera:
 | `confidence` | The least chance with which an advertised count has to be reached |
 | `target` | The count to find the extra memory for, at most `burst` |
 | `memory-step` | Optional. Extra memory comes in multiples of this, by default 1 MB |
-| `grain` | Optional. Rounds the burst up to multiples of this amount, which is much quicker for measured pictures |
+| `grain` | Optional. Rounds the burst up to multiples of this amount, which is much quicker for measured pictures. See "The grain" |
 | `scene NAME` | Begins a scene, which has one or more `size` lines, or else `shot` lines |
 | `size` | A picture's size and its chance. A scene's chances have to total exactly 100% |
 | `shot` | The size of one measured picture, as in `shot 24113456 B`. A scene's shots are equally likely, and a repeated size counts each time |
@@ -88,7 +89,7 @@ examples/sports.camera gets 34 frames. A real camera may differ from the model i
 - **Sizes are drawn independently.** If large pictures come in runs, list a scene of only large
   pictures too. The count is then 26.
 
-Nothing is approximated, and "Time and memory" below says what that costs.
+Without a grain, nothing is approximated, and "Time and memory" below says what that costs.
 
 ## The report
     Bursts of 5 frames at 10 fps, with a buffer of 40 MB
@@ -124,8 +125,52 @@ buffer.
 
 The caution names each coarse card, which is one whose `writes-for` or `pauses-for` is less than 10
 ticks, and gives the least `ticks-per-frame` that leaves none. It changes no answer, and the exit
-code is still 0. Both example cameras get one. With the 5 ticks per frame that it suggests, the
-sports camera keeps its 34 frames, but its target needs 1684 MB more, and not 1679.
+code is still 0. The pocket and sports cameras get one. With the 5 ticks per frame that it suggests,
+the sports camera keeps its 34 frames, but its target needs 1684 MB more, and not 1679.
+
+## The grain
+Shots are exact, and sizes that are given to the byte soon fill the buffer in too many ways to
+follow. A line such as `grain 1 MB` asks for the odds of a **rounded-up** burst. Each picture's
+size, from `size` or `shot`, goes up to a multiple of the grain. So does what the buffer holds when
+each frame is due, before the frame is tried, and the burst goes on from that amount. The buffer's
+size, the memory step and what the card writes in a tick aren't rounded, so raising
+`ticks-per-frame` adds no rounding. The grain may be any amount above 0, and needn't divide
+anything.
+
+The report's second line then names the grain. Its tables, "Count", "Reaches", advertised count and
+extra memory are exactly those of the rounded-up burst, and err on the safe side. A **rounded-down**
+burst takes the same two amounts down, and shows what the grain may have cost. Its counts are under
+"At most". The report for examples/measured.camera ends:
+
+    Scene     Card    Count  At most  Reaches 100
+    plain     fast      129      183     99.9773%
+    plain     budget     53       58           0%
+    detailed  fast       46       51           0%
+    detailed  budget     31       33           0%
+
+    Advertised count at 99% confidence: 31 frames
+    Extra memory to advertise 100 frames: 1986 MB, for a buffer of 2986 MB
+    Without the grain, the count would be from 31 to 33
+    Without the grain, the extra memory would be from 1833 to 1986 MB
+
+**"None delayed yet" is never above the unrounded burst's, but a single row's "First delayed" may be
+above or below it.** Rounding up brings stalls forward, which leaves less chance for later rows.
+
+### Choosing a grain
+Start with about a tenth of a typical picture, and halve it until the two ranges are narrow enough
+for your decision. A range that's one number is the exact answer. Any grain is safe, but a coarse
+one may advertise too few frames and ask for too much memory, since it can add nearly two grains to
+each frame. Each halving at least doubles the time. For examples/measured.camera, on four cores:
+
+| Grain | Count | Extra memory | Time |
+|-|-|-|-|
+| 4 MB | 30 to 35 | 1584 to 2196 MB | 1 s |
+| 2 MB | 30 to 33 | 1784 to 2090 MB | 2 s |
+| 1 MB | 31 to 33 | 1833 to 1986 MB | 4 s |
+| 500 kB | 32 | 1853 to 1930 MB | 10 s |
+| 250 kB | 32 | 1879 to 1917 MB | 24 s |
+
+The ranges cover only the grain. The tick and the model's assumptions matter as much as before.
 
 ## Time and memory
 On four cores, examples/sports.camera takes 3 seconds and 70 MB. The time grows with the number of
@@ -134,22 +179,35 @@ fractions get longer. So it's quickest if the sizes, and what a card writes in a
 numbers. That example takes 20 seconds with a burst of 1,000 frames, 50 seconds with 10 ticks per
 frame, a minute with a target of 400 frames, and a minute and 750 MB at 29.97 fps.
 
-There's no limit on time or memory. With four of its sizes given to the kB, that example had no report
-after eight minutes and 3 GB, so round sizes up to whole megabytes. Even the pocket camera takes
-1.5 GB for a burst of 40,000 frames, and four times as much for twice as many.
+There's no limit on time or memory. With four of its sizes given to the kB, that example had no
+report after eight minutes and 3 GB, so give such a description a grain. Even the pocket camera
+takes 1.5 GB for a burst of 40,000 frames, and four times as much for twice as many.
+
+With a grain, the time depends on how many grains the buffer holds and how many different sizes are
+left after rounding, and hardly on the number of shots. The sports camera at 29.97 fps and 4 ticks
+per frame, with a grain of 1 MB, takes about 4 seconds and 170 MB with 300 shots for each scene or
+with 10,000, and 6 seconds and 700 MB with a million. It takes 14 seconds if its detailed shots are
+spread from 20 to 60 MB and its plain ones from 12 to 32, and 40 seconds with 10 ticks per frame.
 
 ## What's proved, and what's tested
 src/model.stet states the model, as a sum over every way that a burst can go, and
-src/conversion.stet states how its whole numbers stand for megabytes, seconds and chances. The proofs
-begin once the description has been read, and end at the answers and the text of each chance and of
-the caution. They're about calculations that finish, and don't rule out one that crashes or runs out
-of time or memory.
+src/conversion.stet states how its whole numbers stand for megabytes, seconds and chances. The
+proofs begin once the description has been read, and end at the answers and the text of each chance
+and of the caution. They're about calculations that finish, and don't rule out one that crashes or
+runs out of time or memory.
 
 Proved, for every description that's accepted:
 - It has a scene and a card, each scene's chances total exactly one, the target is within the burst,
   and the confidence is more than 0% and at most 100%.
-- The whole ticks, amounts and weights are exactly the described buffer, memory step, sizes, chances,
-  speeds, average spells and starting states.
+- The whole ticks, amounts and weights are exactly the described buffer, memory step, grain, sizes,
+  chances, speeds, average spells and starting states.
+- The burst is rounded up if there's a grain, and isn't rounded at all if there's none. With a
+  grain, all that's said below of the odds, counts and memory holds of the rounded-up burst. The
+  rounded-down burst's counts and memory are proved right in the same way.
+- No chance of lasting is higher with a grain than without. With no rounding, each pair's count, the
+  advertised count and the extra memory lie between the rounded-up and rounded-down answers. That's
+  proved of the same camera in the same whole numbers. Deleting the `grain` line can change the unit
+  of memory, and it's only tested that this makes no difference.
 - Each scene on each card gets its own odds, count and chance of the target. The chances of each
   first delay and of no delay yet are exactly the model's, up to the end of the burst or a certain
   stall. In the model, a frame is accepted if and only if all of it fits.
@@ -174,8 +232,9 @@ Proved, for every description that's accepted:
 
 The model itself is proved right at two extremes: a burst always lasts if all of its pictures are
 sure to fit together, and never if they're sure to be more than the buffer can hold and the card can
-write. The proofs trust Stet, the claims of its libraries, and that parallel work gives a plain
-loop's result. They assume nothing about this program's own code.
+write. The first leaves out a rounded-up burst, and the second a rounded-down one. The proofs trust
+Stet, the claims of its libraries, and that parallel work gives a plain loop's result. They assume
+nothing about this program's own code.
 
 Checked on every call, so that a fault stops the program and can't change an answer:
 - No division that should be exact leaves a remainder. The library's greatest common divisor isn't
@@ -183,16 +242,18 @@ Checked on every call, so that a fault stops the program and can't change an ans
 - Arithmetic on machine integers fits, wherever that isn't proved.
 
 Only tested:
-- Reading the description's words, numbers and units, and pointing out its mistakes. The tests try
-  each kind of line repeated, misplaced, left out and with every unit, every choice of a card's
-  lines, and names that are the same or nearly so.
+- Reading the description's words, numbers and units, giving each shot an equal chance, and pointing
+  out mistakes. The tests try each kind of line repeated, misplaced, left out and with every unit,
+  every choice of a card's lines, and names that are the same or nearly so.
 - That a valid description is accepted, up to the limits in NOTES.md.
 - Putting the report together: its headings, names, frame numbers and alignment, which table
   and which answer goes where, and the text of the numbers in its first line and in those on the
-  advertised count and the extra memory.
+  grain, the advertised count, the extra memory and their ranges.
 - That frames which may share a row do, and that a table ends as soon as a stall is certain.
 - The model's meaning between those extremes, which tests compare with a list of every history.
 
-test/reference.py compares every word of 720 reports with a separate calculation in megabytes and
+test/reference.py compares every word of 1,280 reports with a separate calculation in megabytes and
 seconds. They include bursts of up to 40 frames, with rare sizes and rare pauses, and spells on both
-sides of 10 ticks. slow/fine_tick.sh, which the gate doesn't run, checks the 41 frames above.
+sides of 10 ticks. Each of its 120 cameras with a grain is run without it too, to see that the
+ranges hold the answers. test/many_shots.sh runs the sports camera with 300 and 10,000 shots for
+each scene. slow/fine_tick.sh, which the gate doesn't run, checks the 41 frames above.

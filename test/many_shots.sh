@@ -1,7 +1,7 @@
 #!/bin/sh
 # Runs the sports camera at 29.97 fps, with a grain of 1 MB and shots that are given to the byte.
-# Each run should report within 30 seconds on four cores. The gate's scripts share their cores, so it
-# allows more there. To check the real limit, run this alone:
+# Each run should report within 30 seconds on four cores. The gate's scripts share their cores, so
+# it allows more there. To check the real limit, run this alone:
 #
 #     PROGRAM=out/stutter LIMIT=30 test/many_shots.sh
 set -eu
