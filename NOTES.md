@@ -1,7 +1,10 @@
 # Notes
 
 ## Open questions about the spec
-None.
+- With `--card`, should the lines after the summary be about that card alone? The ticket only says
+  that they keep their wording and order. They're still about every card, as SPEC.md and rules 4, 5
+  and 8 ask, since one fast card's count isn't safe to advertise. So they can differ from those for
+  a copy with the other cards deleted, and the odds of every card still have to be worked out.
 
 ## Rules that must always hold
 1. The odds are exact: they're what I'd get by listing every way that a burst can go. With a grain,
@@ -18,6 +21,8 @@ None.
 10. A grain never makes a burst look safer. No chance of lasting is higher than without it, and the
     counts and extra memory that I'd get without it lie within the report's ranges.
 11. A description with no grain is never approximated.
+12. `--card` only leaves things out. Each table that's shown, and each value in a summary row, is
+    just as it is in the whole report.
 
 ## Other rules
 The owner has settled the first five, and README.md says what each costs.
@@ -40,6 +45,11 @@ The owner has settled the first five, and README.md says what each costs.
   `--exact`, and leaves the exit code at 0.
 - The suggestion depends on the spells and the frame rate alone. It's given even if a run with it
   would be slow, or would be refused for passing the limit of 2^60 below.
+- `--card` may be given once, and `--exact` any number of times. NAME is the next argument, even if
+  it begins with a dash.
+- A NAME that no card has is refused after the description's lines and values have been read, so a
+  mistake in those comes first. It comes before the refusals that take a calculation: a spell of
+  less than one tick, and amounts or odds that pass the limit of 2^60 below.
 - A chance that equals the confidence meets it. A confidence of 100% is allowed, and 0% isn't.
 - The advertised count may be 0. It's never more than `burst`, and the report says when it's all of it.
 - Each scene is paired with each card, and lasts for the whole burst.
