@@ -1,35 +1,50 @@
-// stutter [--exact] FILE
+// stutter [--exact] [--card NAME] FILE
 //
 // Reads a camera's description, and prints how long its bursts last.
 import cli
 import io
 import system
 import ./description { Mistake }
-import ./report
+import ./report { UnknownCard }
 
 // Prints the exact odds of how long a camera's burst lasts before its buffer fills, the count to
 // advertise, and the extra memory that a target count needs.
 data Options {
   file: cli.FileOrDash,  // the camera's description, or - for standard input
-  exact: Bool,           // print each chance as a fraction
+  exact: List<Bool>,     // print each chance as a fraction
+  card: cli.AnyText?,    // show only this card's tables and summary rows
 }
 
-Options is cli.Cli { file as "FILE" }
+Options is cli.Cli { file as "FILE", card as "--card NAME" }
 
 fn make_report(input: [u8], options: Options) -> Text {
   text = input.utf8() else fail Mistake { line: none, message: "the description isn't UTF-8" }
-  report.write(text.trim_prefix("\u{feff}"), if options.exact { :fractions } else { :percentages })
+  report.write(
+    text.trim_prefix("\u{feff}"),
+    if options.exact.is_empty() { :percentages } else { :fractions },
+    options.card?.text(),
+  )
+}
+
+fn refuse(code: u8, message: Str) -> u8 {
+  io.report(code, "stutter: {system.unquoted_line(message)}")
 }
 
 fn main() -> u8 {
-  options = cli.read<Options>("stutter") catch e { return cli.report(e) }
+  // A second --card is refused. `exact` is a list so that a second --exact isn't.
+  options = cli.read<Options>("stutter", reject_repeats: true) catch e { return cli.report(e) }
   input = io.reader_or_stdin(options.file.path()).read_all() catch e {
     return io.report(2, "stutter: {e}")
   }
 
-  output = make_report(input, options) catch mistake {
-    place = if mistake.line is some(line) { "line {line}: " } else { "" }
-    return io.report(1, "stutter: {system.unquoted_line("{place}{mistake.message}")}")
+  output = make_report(input, options) catch e {
+    return match e {
+      Mistake(mistake) => {
+        place = if mistake.line is some(line) { "line {line}: " } else { "" }
+        refuse(1, "{place}{mistake.message}")
+      }
+      UnknownCard(card) => refuse(2, "--card: the description has no card \"{card.name}\"")
+    }
   }
 
   io.with_stdout(add => add(output)) catch e {

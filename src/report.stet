@@ -9,8 +9,16 @@ import ./distribution { Style }
 import ./fraction { Fraction, whole }
 import ./numbers
 
-pub fn write(text: Str, style: Style) -> Text {
+pub data UnknownCard { name: Text }
+
+// With `only_card`, the other cards' tables and summary rows are left out. The lines after the
+// summary are still about every card, since a count has to hold for them all.
+pub fn write(text: Str, style: Style, only_card: Str? = none) -> Text {
   given = description.parse(text)
+  if only_card is some(name) and not given.cards.any(card => card.name == name) {
+    fail UnknownCard { name }
+  }
+
   found = answers.work_out(given)
 
   var report = "Bursts of {frames(given.burst)} at {numbers.decimal(given.frame_rate)} fps, "
@@ -30,6 +38,8 @@ pub fn write(text: Str, style: Style) -> Text {
 
   for scene_index, scene in given.scenes {
     for card_index, card in given.cards {
+      if only_card is some(name) and card.name != name { continue }
+
       outlook = found.shown.rating.outlooks[scene_index][card_index]
       at_most = found.rounded_down?.rating.outlooks[scene_index][card_index].count
       report.add("\nScene {scene.name}, card {card.name}\n{distribution.draw(outlook, style)}")

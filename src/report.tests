@@ -1,8 +1,8 @@
 // Whole reports, with and without a caution.
 
 // Returns the report without its last line ending, which the expected texts can't show.
-fn written(text: Str, style: Style = :percentages) -> Text {
-  write(text, style).strip_suffix("\n") else panic("a report ends with a line ending")
+fn written(text: Str, style: Style = :percentages, only_card: Str? = none) -> Text {
+  write(text, style, only_card).strip_suffix("\n") else panic("a report ends with a line ending")
 }
 
 const quick = """
@@ -159,6 +159,29 @@ test "the caution names just the coarse cards, in order, with --exact too" {
     plain  steady      3  1
     plain  calm        3  9/10
     plain  brisk       3  49/55
+
+    Advertised count at 75% confidence: 2 frames
+    Extra memory to advertise 3 frames: 15 MB, for a buffer of 45 MB
+
+    Caution: card worn has a spell that averages fewer than 10 ticks
+    Caution: card brisk has a spell that averages fewer than 10 ticks
+    Bursts may be shorter than shown, so raise ticks-per-frame to 4 or more
+    """
+}
+
+// On its own, this card would get all 3 frames, with no extra memory and no caution.
+test "the count, the memory and the caution cover the cards that aren't shown" {
+  expect written(four_cards, :fractions, "calm") == """
+    Bursts of 3 frames at 12.5 fps, with a buffer of 30 MB
+
+    Scene plain, card calm
+    Frame  First delayed  None delayed yet
+      1-2  0              1
+        3  1/10           9/10
+     none  9/10
+
+    Scene  Card  Count  Reaches 3
+    plain  calm      3  9/10
 
     Advertised count at 75% confidence: 2 frames
     Extra memory to advertise 3 frames: 15 MB, for a buffer of 45 MB
