@@ -30,9 +30,18 @@ fn refuse(code: u8, message: Str) -> u8 {
   io.report(code, "stutter: {system.unquoted_line(message)}")
 }
 
+// If NAME is left out, --card takes the next argument, and the mistake would be blamed on FILE.
+fn refuse_options(error: cli.Error) -> u8 {
+  if error.reason is :too_few | :too_many and Env.args().any(argument => argument == "--card") {
+    return refuse(2, "expected one NAME after --card, and one FILE (see --help)")
+  }
+
+  cli.report(error)
+}
+
 fn main() -> u8 {
   // A second --card is refused. `exact` is a list so that a second --exact isn't.
-  options = cli.read<Options>("stutter", reject_repeats: true) catch e { return cli.report(e) }
+  options = cli.read<Options>("stutter", reject_repeats: true) catch e { return refuse_options(e) }
   input = io.reader_or_stdin(options.file.path()).read_all() catch e {
     return io.report(2, "stutter: {e}")
   }

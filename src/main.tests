@@ -369,6 +369,16 @@ test "--card needs a name, as --help says" with scenarios {
   })
 }
 
+test "a wrong number of arguments names --card, if it was given" with scenarios {
+  with_tool(() => {
+    arguments = each("--card pocket", "--card -", "--card --card budget -", "--card budget SD -")
+    expect run_command(arguments)
+      == wrong_command("expected one NAME after --card, and one FILE (see --help)")
+    expect run_command("--exact")
+      == wrong_command("too few arguments for FILE: expected 1 (see --help)")
+  })
+}
+
 test "a reader that goes away ends the tool with 141" with scenarios {
   with_tool(() => {
     process = start_command("pocket")
