@@ -14,6 +14,18 @@ expect_line 'Extra memory to advertise 100 frames: 1679 MB, for a buffer of 2679
 expect_line 'Caution: card fast has a spell that averages fewer than 10 ticks'
 expect_line 'Bursts may be shorter than shown, so raise ticks-per-frame to 5 or more'
 
+# The fast card's report is the whole one, less the budget card's tables and rows. Only the widths
+# of the summary's columns may differ.
+sed -e '/^Scene .*, card budget$/,/^$/d' -e '/^[a-z]*  *budget /d' out | tr -s ' ' > expected
+"$PROGRAM" --card fast "$examples/sports.camera" | tr -s ' ' | diff expected -
+
+# An unknown card is refused without waiting for the odds, which would take minutes here.
+code=0
+sed 's/^ticks-per-frame .*/ticks-per-frame 100/' "$examples/sports.camera" \
+  | timeout 20 "$PROGRAM" --card slow - > out 2>&1 || code=$?
+[ "$code" = 2 ] || { echo "expected exit code 2 for an unknown card, but got $code"; exit 1; }
+expect_line 'stutter: --card: the description has no card "slow"'
+
 # Certainty needs room for 100 of the largest pictures, with a card that never gets to write.
 sed 's/^confidence .*/confidence 100%/' "$examples/sports.camera" | "$PROGRAM" - > out
 expect_line 'Advertised count at 100% confidence: 25 frames'

@@ -339,9 +339,28 @@ def check(camera):
         assert len(lines) == len(expected), (lines, expected)
         for line, wanted in zip(lines, expected):
             assert line.split() == wanted.split(), (line, wanted)
+        check_each_card(camera, lines, ["--exact"] if exact else [])
     if down:
         check_is_safe(camera, shown, down)
     return shown
+
+
+def check_each_card(camera, whole, options):
+    """Compares each card's report with the whole one, which has been seen to be right."""
+    def parts(lines):
+        blocks = "\n".join(lines).split("\n\n")
+        at = next(at for at, block in enumerate(blocks) if block.startswith("Scene  "))
+        rows = [row.split() for row in blocks[at].splitlines()]
+        return blocks[0], blocks[1:at], rows, blocks[at + 1:]
+
+    opening, tables, (headings, *rows), ending = parts(whole)
+    for card in (f"c{index}" for index in range(len(camera.cards))):
+        own_tables = [table for table in tables if f", card {card}\n" in table]
+        own_rows = [row for row in rows if row[1] == card]
+        cut = run(camera, "--card", card, *options)
+        assert parts(cut) == (opening, own_tables, [headings, *own_rows], ending), (card, cut)
+        if min(int(row[2]) for row in rows) < min(int(row[2]) for row in own_rows):
+            seen["a hidden card sets the count" + (", with a grain" if camera.grain else "")] += 1
 
 
 def check_is_safe(camera, up, down):
@@ -377,5 +396,6 @@ for case in [
     "0 of 2 cards are coarse", "1 of 2 cards are coarse", "2 of 2 cards are coarse",
     "the count is known", "the count is a range", "the memory is known", "the memory is a range",
     "a grain raises one frame's chance", "a grain lowers one frame's chance",
+    "a hidden card sets the count", "a hidden card sets the count, with a grain",
 ]:
     assert seen[case] >= 3, (case, seen)
