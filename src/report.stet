@@ -14,6 +14,20 @@ pub data UnknownCard { name: Text }
 // With `only_card`, the other cards' tables and summary rows are left out. The lines after the
 // summary are still about every card, since a count has to hold for them all.
 pub fn write(text: Str, style: Style, only_card: Str? = none) -> Text {
+  // Nobody waits for the odds, or gets a report with no tables, for a name that no card has.
+  claim before answers.work_out(described) {
+    if only_card is some(name) {
+      any card in described.cards { card.name == name }
+    }
+  }
+
+  // A card that's there is never refused as unknown.
+  claim if fails UnknownCard(_) {
+    description.parse(text) returns described
+      and only_card is some(name)
+      and every card in described.cards { card.name != name }
+  }
+
   given = description.parse(text)
   if only_card is some(name) and not given.cards.any(card => card.name == name) {
     fail UnknownCard { name }
