@@ -6,9 +6,10 @@ that can be advertised, and the extra memory that a target count needs.
 
     stet release -o out/stutter
     out/stutter examples/pocket.camera
-    out/stutter --exact examples/pocket.camera   # fractions in place of percentages
-    out/stutter - < examples/sports.camera       # a realistic size, from standard input
-    out/stutter examples/measured.camera         # measured pictures, with a grain
+    out/stutter --exact examples/pocket.camera       # fractions in place of percentages
+    out/stutter - < examples/sports.camera           # a realistic size, from standard input
+    out/stutter examples/measured.camera             # measured pictures, with a grain
+    out/stutter --card fast examples/sports.camera   # just one card's tables and summary rows
 
 It exits with 1 for a mistake in the description, 2 for a wrong command line or a file that can't be
 read, and 3 if the output couldn't be written.
@@ -128,6 +129,18 @@ ticks, and gives the least `ticks-per-frame` that leaves none. It changes no ans
 code is still 0. The pocket and sports cameras get one. With the 5 ticks per frame that it suggests,
 the sports camera keeps its 34 frames, but its target needs 1684 MB more, and not 1679.
 
+### One card
+`--card NAME` keeps that card's table for each scene and its rows of the summary, and leaves out the
+other cards'. NAME is the card's whole name as the report prints it, with the same capitals. Quote
+one that has spaces, as in `--card "budget SD"`. It works with `--exact` and with a grain, and may
+come before or after the file. A NAME that no card has, a missing one or a second `--card` exits
+with 2, with no wait for the odds.
+
+**The lines after the summary are still about every card.** The advertised count, the extra memory,
+their ranges and the caution are the whole report's, so they may come from a card that isn't shown.
+The shown card's own counts are under "Count". Every card's odds are still worked out, so `--card`
+saves little time.
+
 ## The grain
 Shots are exact, and sizes that are given to the byte soon fill the buffer in too many ways to
 follow. A line such as `grain 1 MB` asks for the odds of a **rounded-up** burst. Each picture's
@@ -229,6 +242,8 @@ Proved, for every description that's accepted:
   with a caution or without. Adding it to the end of the report is only tested.
 - If there's no caution, no spell in the calculation has more than 1 chance in 10 of ending after a
   tick.
+- No odds are worked out for a `--card` NAME that no card has, and a NAME that a card has is never
+  refused as unknown.
 
 The model itself is proved right at two extremes: a burst always lasts if all of its pictures are
 sure to fit together, and never if they're sure to be more than the buffer can hold and the card can
@@ -249,11 +264,14 @@ Only tested:
 - Putting the report together: its headings, names, frame numbers and alignment, which table
   and which answer goes where, and the text of the numbers in its first line and in those on the
   grain, the advertised count, the extra memory and their ranges.
+- Reading the command line, and that `--card` leaves out the other cards' tables and rows and
+  changes nothing else but the summary's widths.
 - That frames which may share a row do, and that a table ends as soon as a stall is certain.
 - The model's meaning between those extremes, which tests compare with a list of every history.
 
 test/reference.py compares every word of 1,280 reports with a separate calculation in megabytes and
 seconds. They include bursts of up to 40 frames, with rare sizes and rare pauses, and spells on both
 sides of 10 ticks. Each of its 120 cameras with a grain is run without it too, to see that the
-ranges hold the answers. test/many_shots.sh runs the sports camera with 300 and 10,000 shots for
-each scene. slow/fine_tick.sh, which the gate doesn't run, checks the 41 frames above.
+ranges hold the answers. It also compares each report with what `--card` prints for each of its
+cards. test/many_shots.sh runs the sports camera with 300 and 10,000 shots for each scene.
+slow/fine_tick.sh, which the gate doesn't run, checks the 41 frames above.
