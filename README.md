@@ -203,53 +203,72 @@ with 10,000, and 6 seconds and 700 MB with a million. It takes 14 seconds if its
 spread from 20 to 60 MB and its plain ones from 12 to 32, and 40 seconds with 10 ticks per frame.
 
 ## What's proved, and what's tested
-src/model.stet states the model, as a sum over every way that a burst can go, and
-src/conversion.stet states how its whole numbers stand for megabytes, seconds and chances. The
-proofs begin once the description has been read, and end at the answers and the text of each chance
-and of the caution. They're about calculations that finish, and don't rule out one that crashes or
-runs out of time or memory.
+**The proofs are about the model, at the `ticks-per-frame` that you give.** They don't show that a
+real camera behaves like it, or that your tick is fine enough, even if there's no caution. In the
+model, a frame is accepted if and only if all of it fits. src/model.stet states it as a sum over
+every way that a burst can go.
 
-Proved, for every description that's accepted:
+The proofs begin once the description has been read. They end at the answers, and at the text of
+each chance and of the caution. **Reading the description and printing the rest of the report,
+including the advertised count and the extra memory, are only tested.** Nor do the proofs rule out a
+run that crashes, or runs out of time or memory.
+
+These are proved for every description that's accepted. With a grain, the odds, counts and memory
+are those of the rounded-up burst.
+
+The answers:
+- Each scene on each card gets its own odds, count and chance of the target. The odds are exactly
+  the model's, up to the end of the burst or a certain stall.
+- The chances of stalling at each frame and of finishing total exactly one, before they're rounded
+  for printing.
+- Every count up to the advertised one meets the confidence for every scene on every card, and no
+  larger count within the burst does.
+- The extra memory is enough for the target for every scene on every card, and no smaller number of
+  memory steps is. It's zero if and only if the target can already be advertised.
+
+The description:
 - It has a scene and a card, each scene's chances total exactly one, the target is within the burst,
   and the confidence is more than 0% and at most 100%.
-- The whole ticks, amounts and weights are exactly the described buffer, memory step, grain, sizes,
-  chances, speeds, average spells and starting states.
-- The burst is rounded up if there's a grain, and isn't rounded at all if there's none. With a
-  grain, all that's said below of the odds, counts and memory holds of the rounded-up burst. The
-  rounded-down burst's counts and memory are proved right in the same way.
-- No chance of lasting is higher with a grain than without. With no rounding, each pair's count, the
-  advertised count and the extra memory lie between the rounded-up and rounded-down answers. That's
-  proved of the same camera in the same whole numbers. Deleting the `grain` line can change the unit
-  of memory, and it's only tested that this makes no difference.
-- Each scene on each card gets its own odds, count and chance of the target. The chances of each
-  first delay and of no delay yet are exactly the model's, up to the end of the burst or a certain
-  stall. In the model, a frame is accepted if and only if all of it fits.
-- A table has each of those frames in just one row, with the model's chances for that row. Before
-  rounding, its chances of stalling and of finishing total exactly one. A row ends at the pair's
-  count, and merges only frames that are each below 0.0001%, or with `--exact`, that can't stall.
-- The text of each chance, in a table or under "Reaches", is exact with `--exact`. Otherwise it's
+- The calculation uses exactly the buffer, memory step, grain, sizes, chances, speeds, average
+  spells and starting states that were read. src/conversion.stet says how they become whole numbers.
+
+The grain:
+- The burst is rounded up if there's a grain, and isn't rounded at all if there's none.
+- The rounded-down burst's counts and extra memory, which are used for "At most" and the ranges,
+  meet the same rules as the answers above.
+- A grain never raises a chance of lasting. With no rounding, each count and the extra memory lie
+  between the rounded-up and rounded-down answers.
+- That's proved of the same calculation with rounding turned off. Deleting the `grain` line can also
+  change the calculation's unit of memory, and it's only tested that this makes no difference.
+
+The tables:
+- Each frame, up to the end of the burst or a certain stall, is in just one row, and each row has
+  the model's chances.
+- A row ends at the table's own count. Frames share a row only if each is below 0.0001%, or with
+  `--exact`, if none of them can stall.
+- With `--exact`, each chance in a table or under "Reaches" is written exactly. Otherwise it's
   rounded up for a stall and down for lasting, by less than 0.0001 percentage points, or is a true
   `<0.0001%` or `>99.9999%`. Only the impossible is 0%, and only the certain is 100%.
 - The length of each bar is in proportion to its row's exact chance, rounded down.
-- Every count up to the advertised one meets the confidence for every scene on every card, and no
-  larger count within the burst does.
-- The extra memory, in megabytes, is enough for the target for every scene on every card, and no
-  smaller number of steps is. It's zero if and only if the target can already be advertised. A
-  floating-point estimate only picks where the exact search looks first.
-- A caution is made if and only if a card is coarse. Its lines name every coarse card and no other,
-  in order. The `ticks-per-frame` in its last line leaves no card coarse, nor does any larger one,
-  and every smaller one leaves at least one. The odds, counts and memory above are proved right
-  with a caution or without. Adding it to the end of the report is only tested.
-- If there's no caution, no spell in the calculation has more than 1 chance in 10 of ending after a
-  tick.
-- No odds are worked out for a `--card` NAME that no card has, and a NAME that a card has is never
-  refused as unknown.
 
-The model itself is proved right at two extremes: a burst always lasts if all of its pictures are
-sure to fit together, and never if they're sure to be more than the buffer can hold and the card can
-write. The first leaves out a rounded-up burst, and the second a rounded-down one. The proofs trust
-Stet, the claims of its libraries, and that parallel work gives a plain loop's result. They assume
-nothing about this program's own code.
+The caution:
+- A caution is made if and only if a card is coarse. It names every coarse card and no other, in
+  order, and changes no answer.
+- The `ticks-per-frame` that it suggests leaves no card coarse, nor does any larger one. Every
+  smaller one leaves at least one.
+- If there's no caution, no spell has more than 1 chance in 10 of ending after a tick.
+
+One card:
+- No odds are worked out for a `--card` NAME that no card has, and a NAME that a card has is never
+  refused as unknown. What `--card` prints is only tested.
+
+Two proofs check the model itself:
+- A burst always lasts if all of its pictures are sure to fit together, unless a grain rounds it up.
+- It never lasts if they're sure to be more than the buffer can hold and the card can write, unless
+  a grain rounds it down.
+
+The proofs trust Stet, the claims of its libraries, and that parallel work gives a plain loop's
+result. They assume nothing about this program's own code.
 
 Checked on every call, so that a fault stops the program and can't change an answer:
 - No division that should be exact leaves a remainder. The library's greatest common divisor isn't
@@ -261,13 +280,16 @@ Only tested:
   out mistakes. The tests try each kind of line repeated, misplaced, left out and with every unit,
   every choice of a card's lines, and names that are the same or nearly so.
 - That a valid description is accepted, up to the limits in NOTES.md.
-- Putting the report together: its headings, names, frame numbers and alignment, which table
-  and which answer goes where, and the text of the numbers in its first line and in those on the
-  grain, the advertised count, the extra memory and their ranges.
-- Reading the command line, and that `--card` leaves out the other cards' tables and rows and
-  changes nothing else but the summary's widths.
+- Putting the report together: its headings, names, frame numbers and alignment, which table and
+  which answer goes where, and that the caution is added at the end.
+- Writing the numbers in the report's opening lines, and in the lines on the advertised count, the
+  extra memory and their ranges.
+- Reading the command line, and the exit codes.
+- That `--card` leaves out the other cards' tables and rows, and changes nothing else but the
+  summary's widths.
 - That frames which may share a row do, and that a table ends as soon as a stall is certain.
-- The model's meaning between those extremes, which tests compare with a list of every history.
+- That the model is right in the cases that its two proofs leave out. Tests compare it with a list
+  of every way that a burst can go.
 
 test/reference.py compares every word of 1,280 reports with a separate calculation in megabytes and
 seconds. They include bursts of up to 40 frames, with rare sizes and rare pauses, and spells on both
