@@ -1,5 +1,76 @@
 # Reviews
 
+## 2027-01-09, at 29cd25d: no bug found
+This one looked where the review below didn't. Its four questions are still open.
+
+### For the owner to decide
+README.md or NOTES.md names each of these, so none counts as a bug. Each could still hurt a user.
+The worst is first.
+
+1. **Should the count hold if the scene changes during a burst?** Each scene lasts for the whole
+   burst, which only NOTES.md says. A change from one listed scene to another can be worse than
+   either. This camera is told that a buffer of 120 MB gives it 20 frames at 99%. With that buffer,
+   15 frames of `steady` and then 5 of `mixed` have a chance of 96.96%, by my own calculation.
+
+       buffer 100 MB
+       frame-rate 10 fps
+       ticks-per-frame 1
+       burst 60
+       confidence 99%
+       target 20
+       scene steady
+         size 14 MB 100%
+       scene mixed
+         size 2 MB 90%
+         size 40 MB 10%
+       card c
+         speed 100 MB/s
+
+2. **Should the report say that it draws sizes independently?** The owner has settled this for the
+   model, but the pictures of one burst tend to be alike. If each picture repeats the last one's
+   size 9 times in 10, and is otherwise drawn afresh, the sports camera's 34 frames have a chance of
+   95.0%, and its count is 30. With repeats half of the time, the 34 still hold.
+3. **Is a count in the thousands worth two minutes?** A grain doesn't stop the time from growing
+   with the square of the burst. This camera takes 21 s for 1,000 frames and 114 s for 2,000, and
+   prints nothing meanwhile, to say that it gets the whole burst.
+
+       buffer 2 GB
+       frame-rate 29.97 fps
+       ticks-per-frame 4
+       burst 2000
+       confidence 99%
+       target 100
+       grain 8 MB
+       scene jpeg
+         size 7 MB 30%
+         size 8 MB 45%
+         size 11 MB 25%
+       card cfexpress
+         speed 900 MB/s
+         writes-for 4.7 s
+         pauses-for 85 ms
+
+### What I tried
+- 11,155 command lines without `--card`, against a build of 0184c12, from before that option. Only
+  the help and a "Did you mean --card?" hint differ. Also 29 odd ways to give `--card`.
+- 20,000 descriptions with one to three slips of a character or a line, against a reader that I
+  wrote from README.md and NOTES.md. We refused the same 15,729. Each of 4,270 others gave the same
+  report when rewritten in plain units, with its shots as sizes. I skipped one for its size.
+- 1,657 fractions from `--exact`, with denominators of up to 3,444 digits. All were in lowest
+  terms, and each table totaled exactly one.
+- 38 odd card names. Each that was accepted could be copied from the report into `--card`.
+- Closed input and output, a pipe that's slow or doesn't block, a file size limit, a description
+  that arrives in pieces or is replaced during the run, an interrupt, and one core in place of four.
+- README.md's table of grains, and its figures for starting states, only large pictures and 5 ticks
+  per frame. All the counts and amounts matched.
+- Time: `--exact` with bursts of up to 4,000 frames, the pocket camera with 40,000 (17 s), and
+  amounts in powers of two.
+
+### Too small to call bugs
+- A no-break space is part of a name. A card that's pasted in as `budget SD` with one looks the same
+  in the report, but `--card "budget SD"`, typed with a plain space, is refused.
+- In `--card --exact FILE`, the missing NAME is reported as `no card "--exact"`, as NOTES.md implies.
+
 ## 2027-01-09, at 76f3371: no bug found
 
 ### For the owner to decide
