@@ -379,6 +379,84 @@ test "a wrong number of arguments names --card, if it was given" with scenarios 
   })
 }
 
+// The sizes of its second scene are multiples of 4 kB, which goes into the buffer 10,000 times.
+const street = """
+  buffer 40 MB
+  frame-rate 10 fps
+  ticks-per-frame 1
+  burst 4 frames
+  confidence 9/10
+  target 3 frames
+  scene plain
+    size 10 MB 1
+  scene street
+    shot 20000000 B
+    shot 20004000 B
+  card steady
+    speed 100 MB/s
+  """
+
+fn warning_about(scene: Str) -> Text {
+  "stutter: scene \"{scene}\" has fine sizes and no grain, so this may take minutes and gigabytes; "
+    + "try a line such as \"grain 1 MB\"\n"
+}
+
+test "a fine scene with no grain gets a warning, and then its report" with scenarios {
+  report = """
+    Bursts of 4 frames at 10 fps, with a buffer of 40 MB
+
+    Scene plain, card steady
+    Frame  First delayed  None delayed yet
+      1-4             0%              100%
+     none           100%
+
+    Scene street, card steady
+    Frame  First delayed  None delayed yet
+      1-2             0%              100%
+        3       87.5000%          12.5000%  ##############################
+        4       12.5000%                0%  ####
+     none             0%
+
+    Scene   Card    Count  Reaches 3
+    plain   steady      4       100%
+    street  steady      2   12.5000%
+
+    Advertised count at 90% confidence: 2 frames
+    Extra memory to advertise 3 frames: 1 MB, for a buffer of 41 MB
+    """
+
+  with_tool(() => {
+    expect run_command("-", input: street)
+      == CommandResult { stdout: "{report}\n", stderr: warning_about("street") }
+  })
+}
+
+test "sizes whose divisor goes into the buffer 9,999 times get no warning" with scenarios {
+  with_tool(() => {
+    expect_report(run_command("-", input: street.replace("40 MB", "39.996 MB")), """
+      Bursts of 4 frames at 10 fps, with a buffer of 39.996 MB
+
+      Scene plain, card steady
+      Frame  First delayed  None delayed yet
+        1-4             0%              100%
+       none           100%
+
+      Scene street, card steady
+      Frame  First delayed  None delayed yet
+        1-2             0%              100%
+          3           100%                0%  ##############################
+       none             0%
+
+      Scene   Card    Count  Reaches 3
+      plain   steady      4       100%
+      street  steady      2         0%
+
+      Advertised count at 90% confidence: 2 frames
+      Extra memory to advertise 3 frames: 1 MB, for a buffer of 40.996 MB
+      """)
+  })
+}
+
 test "a reader that goes away ends the tool with 141" with scenarios {
   with_tool(() => {
     process = start_command("pocket")

@@ -37,3 +37,12 @@ expect_ranges() {
 expect_ranges 'from 31 to 33' 'from 1833 to 1986 MB' < "$measured"
 describe 300 | expect_ranges 'from 30 to 31' 'from 1972 to 2126 MB'
 describe 10000 | expect_ranges 'from 30 to 31' 'from 1972 to 2126 MB'
+
+# With no grain, this run would take all the memory there is. So the warning has to come while it's
+# still going, and the run is stopped as soon as it does.
+mkfifo errors
+grep -v '^grain' "$measured" | timeout 5 "$PROGRAM" - > out 2> errors &
+read -r warning < errors || { echo 'expected a warning before the odds, but got none'; exit 1; }
+kill $!
+wait
+echo "$warning" | grep -F 'stutter: scene "plain" has fine sizes and no grain'
