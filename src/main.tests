@@ -457,6 +457,76 @@ test "sizes whose divisor goes into the buffer 9,999 times get no warning" with 
   })
 }
 
+type Units = u8 where 1 <= it <= 12
+type SomeSizes = List<Units> where 1 <= it.size <= 4
+
+// A scene of shots, or of equally likely sizes that follow one with a chance of 0%.
+data DrawnScene { sizes: SomeSizes, impossible_size: Units? }
+type DrawnScenes = List<DrawnScene> where 1 <= it.size <= 3
+
+fn DrawnScene.lines(self, amount: fn(Int) -> Text) -> Text {
+  impossible = @impossible_size else return @sizes.map(size => "shot {amount(size)}\n").join("")
+  "size {amount(impossible)} 0%\n"
+    + @sizes.map(size => "size {amount(size)} 1/{@sizes.size}\n").join("")
+}
+
+// Tries every number of units that could divide all the sizes.
+fn DrawnScene.is_fine(self, buffer: Int) -> Bool {
+  var largest = 1
+  for divisor in 1..=12 {
+    if @sizes.all(size => Int(size) % divisor == 0) { largest = divisor }
+  }
+
+  Set.of(@sizes).size >= 2 and buffer / largest >= 10_000
+}
+
+test "the first fine scene is warned about if there's no grain, and nothing else is" (
+  scenes: DrawnScenes,
+  has_grain: Bool,
+) with scenarios {
+  // In sixths of a megabyte, the sizes have different denominators.
+  unit = each(" B", "/6 MB")
+  with_tool(() => {
+    for buffer in [9_999, 10_000, 19_999, 20_000, 29_999, 30_000, 120_000] {
+      var text = "buffer {buffer}{unit}\nframe-rate 10 fps\nticks-per-frame 1\nburst 2\ntarget 2\n"
+      text.add("confidence 90%\ncard steady\nspeed 1 B/s\n")
+      if has_grain { text.add("grain 1{unit}\n") }
+      for index, scene in scenes {
+        text.add("scene s{index}\n{scene.lines(size => "{size}{unit}")}")
+      }
+
+      first = scenes.find_where(scene => scene.is_fine(buffer))
+      run = run_command("-", input: text)
+      expect run.stderr
+        == if first is some(index) and not has_grain { warning_about("s{index}") } else { "" }
+      expect run.exit_code == 0 and run.stdout.starts_with("Bursts of 2 frames")
+    }
+  })
+}
+
+test "a mistake in reading, or an unknown card, is refused with no warning" with scenarios {
+  with_tool(() => {
+    expect run_command("-", input: street.replace("target 3", "target 5")) == CommandResult {
+      exit_code: 1,
+      stderr: "stutter: line 6: target can't be more than the burst, of 4\n",
+    }
+
+    expect run_command("--card slow -", input: street)
+      == wrong_command("--card: the description has no card \"slow\"")
+  })
+}
+
+test "a refusal that takes a calculation comes after the warning" with scenarios {
+  with_tool(() => {
+    expect run_command("-", input: "{street}\nwrites-for 1 s\npauses-for 1 ms") == CommandResult {
+      exit_code: 1,
+      stderr: warning_about("street")
+        + "stutter: line 12: card \"steady\" writes or pauses for less than a tick, "
+        + "so raise ticks-per-frame\n",
+    }
+  })
+}
+
 test "a reader that goes away ends the tool with 141" with scenarios {
   with_tool(() => {
     process = start_command("pocket")

@@ -317,9 +317,24 @@ def checked_extra_memory(camera, extra):
     return extra
 
 
+def warning(camera):
+    """Returns all that a run should print on standard error."""
+    for index, scene in enumerate(camera.scenes):
+        sizes = {int(size / BYTE) for size, _ in scene}
+        if len(sizes) >= 2 and camera.buffer / BYTE // math.gcd(*sizes) >= 10_000:
+            seen["a fine scene has a grain" if camera.grain else f"scene {index} is named"] += 1
+            return "" if camera.grain else (
+                f'stutter: scene "s{index}" has fine sizes and no grain, so this may take minutes '
+                'and gigabytes; try a line such as "grain 1 MB"\n'
+            )
+    return ""
+
+
 def run(camera, *options):
     command = [os.environ["PROGRAM"], *options, "-"]
-    return subprocess.check_output(command, input=describe(camera), text=True).splitlines()
+    done = subprocess.run(command, input=describe(camera), text=True, capture_output=True)
+    assert (done.returncode, done.stderr) == (0, warning(camera)), (done.returncode, done.stderr)
+    return done.stdout.splitlines()
 
 
 def check(camera):
@@ -397,5 +412,6 @@ for case in [
     "the count is known", "the count is a range", "the memory is known", "the memory is a range",
     "a grain raises one frame's chance", "a grain lowers one frame's chance",
     "a hidden card sets the count", "a hidden card sets the count, with a grain",
+    "scene 0 is named", "scene 1 is named", "a fine scene has a grain",
 ]:
     assert seen[case] >= 3, (case, seen)
