@@ -23,6 +23,7 @@
 11. A description with no grain is never approximated.
 12. `--card` only leaves things out. Each table that's shown, and each value in a summary row, is
     just as it is in the whole report.
+13. I'm warned, before the wait, if and only if there's a fine scene and no grain.
 
 ## Other rules
 The owner has settled the first five, and README.md says what each costs.
@@ -50,6 +51,8 @@ The owner has settled the first five, and README.md says what each costs.
 - A NAME that no card has is refused after the description's lines and values have been read, so a
   mistake in those comes first. It comes before the refusals that take a calculation: a spell of
   less than one tick, and amounts or odds that pass the limit of 2^60 below.
+- The warning about a fine scene comes after those mistakes in reading and an unknown NAME, and
+  before the refusals that take a calculation. So a run can be warned and then refused.
 - A chance that equals the confidence meets it. A confidence of 100% is allowed, and 0% isn't.
 - The advertised count may be 0. It's never more than `burst`, and the report says when it's all of it.
 - Each scene is paired with each card, and lasts for the whole burst.

@@ -196,6 +196,16 @@ There's no limit on time or memory. With four of its sizes given to the kB, that
 report after eight minutes and 3 GB, so give such a description a grain. Even the pocket camera
 takes 1.5 GB for a burst of 40,000 frames, and four times as much for twice as many.
 
+A scene is **fine** if it has two or more different sizes, and the largest amount that divides them
+all goes into `buffer` 10,000 times or more. Shots count as sizes, and a size with a chance of 0%
+doesn't count. If there's a fine scene and no grain, `stutter` names the first one on standard
+error, before it works out the odds, so that you can stop it:
+
+    stutter: scene "street" has fine sizes and no grain, so this may take minutes and gigabytes; try a line such as "grain 1 MB"
+
+The run then goes on, with the same report and exit code. **A run with no warning can still be
+slow,** as those above with a long burst, a fine tick or 29.97 fps are.
+
 With a grain, the time depends on how many grains the buffer holds and how many different sizes are
 left after rounding, and hardly on the number of shots. The sports camera at 29.97 fps and 4 ticks
 per frame, with a grain of 1 MB, takes about 4 seconds and 170 MB with 300 shots for each scene or

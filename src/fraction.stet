@@ -95,6 +95,14 @@ pub fn Fraction.div(self, divisor: Fraction) -> Fraction {
   @mul(Fraction { numerator: divisor.denominator, denominator: divisor.numerator })
 }
 
+// Returns the largest amount that goes into both a whole number of times.
+pub fn Fraction.gcd(self, other: Fraction) -> Fraction {
+  Fraction {
+    numerator: @numerator.mul(other.denominator).gcd(other.numerator.mul(@denominator)),
+    denominator: @denominator.mul(other.denominator),
+  }.reduced()
+}
+
 // Returns the least whole number that's no less than this.
 pub fn Fraction.rounded_up(self) -> Nat {
   claim (result.value() - 1) * @bottom() < @top() <= result.value() * @bottom()

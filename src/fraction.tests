@@ -21,6 +21,7 @@ test "arithmetic agrees with small integers" (a: u8, b: Denominator, c: u8, d: D
   expect left.compare(right) == (Int(a) * d - Int(c) * b).sign()
   expect left.add(right).compare(ratio(u64(a) * d + u64(c) * b, u64(b) * d)) == 0
   expect left.mul(right).compare(ratio(u64(a) * c, u64(b) * d)) == 0
+  expect left.gcd(right).compare(ratio(u64((Int(a) * d).gcd(Int(c) * b)), u64(b) * d)) == 0
   expect left.rounded_up() == Nat.from_u64(u64(Int(a).ceil_div(b)))
   if c > 0 {
     expect left.div(right).compare(ratio(u64(a) * d, u64(b) * c)) == 0

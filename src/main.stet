@@ -4,8 +4,10 @@
 import cli
 import io
 import system
+import ./answers
 import ./description { Mistake }
 import ./report { UnknownCard }
+import ./warning
 
 // Prints the exact odds of how long a camera's burst lasts before its buffer fills, the count to
 // advertise, and the extra memory that a target count needs.
@@ -18,11 +20,24 @@ data Options {
 Options is cli.Cli { file as "FILE", card as "--card NAME" }
 
 fn make_report(input: [u8], options: Options) -> Text {
+  // Nobody waits for the odds, or gets a report with no tables, for a name that no card has.
+  claim before answers.work_out(described) {
+    if options.card?.text() is some(name) {
+      any card in described.cards { card.name == name }
+    }
+  }
+
   text = input.utf8() else fail Mistake { line: none, message: "the description isn't UTF-8" }
-  report.write(
-    text.trim_prefix("\u{feff}"),
-    if options.exact.is_empty() { :percentages } else { :fractions },
-    options.card?.text(),
+  only_card = options.card?.text()
+  given = report.read_description(text.trim_prefix("\u{feff}"), only_card)
+  if warning.scene_needing_grain(given) is some(scene) { warn_about(scene) }
+  report.write(given, if options.exact.is_empty() { :percentages } else { :fractions }, only_card)
+}
+
+fn warn_about(scene: Str) {
+  io.print_error(
+    "stutter: scene \"{scene}\" has fine sizes and no grain, so this may take minutes and "
+      + "gigabytes; try a line such as \"grain 1 MB\""
   )
 }
 

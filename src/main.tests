@@ -540,7 +540,7 @@ test "a damaged description gets a report or a complaint" (position: u16, new_by
   var input = copy pocket_bytes
   index = Int(position) % input.size
   if new_byte is some(byte) { input[index] = byte } else { input.truncate(index) }
-  text = report.write(input.utf8_lossy(), :percentages) catch Mistake(mistake) {
+  text = report.write(description.parse(input.utf8_lossy()), :percentages) catch Mistake(mistake) {
     expect not mistake.message.is_empty()
     return
   }

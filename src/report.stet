@@ -11,16 +11,8 @@ import ./numbers
 
 pub data UnknownCard { name: Text }
 
-// With `only_card`, the other cards' tables and summary rows are left out. The lines after the
-// summary are still about every card, since a count has to hold for them all.
-pub fn write(text: Str, style: Style, only_card: Str? = none) -> Text {
-  // Nobody waits for the odds, or gets a report with no tables, for a name that no card has.
-  claim before answers.work_out(described) {
-    if only_card is some(name) {
-      any card in described.cards { card.name == name }
-    }
-  }
-
+// Reads a description, which has to have `only_card`.
+pub fn read_description(text: Str, only_card: Str?) -> Description {
   // A card that's there is never refused as unknown.
   claim if fails UnknownCard(_) {
     description.parse(text) returns described
@@ -33,6 +25,12 @@ pub fn write(text: Str, style: Style, only_card: Str? = none) -> Text {
     fail UnknownCard { name }
   }
 
+  given
+}
+
+// With `only_card`, the other cards' tables and summary rows are left out. The lines after the
+// summary are still about every card, since a count has to hold for them all.
+pub fn write(given: Description, style: Style, only_card: Str? = none) -> Text {
   found = answers.work_out(given)
 
   var report = "Bursts of {frames(given.burst)} at {numbers.decimal(given.frame_rate)} fps, "

@@ -2,7 +2,8 @@
 
 // Returns the report without its last line ending, which the expected texts can't show.
 fn written(text: Str, style: Style = :percentages, only_card: Str? = none) -> Text {
-  write(text, style, only_card).strip_suffix("\n") else panic("a report ends with a line ending")
+  report = write(read_description(text, only_card), style, only_card)
+  report.strip_suffix("\n") else panic("a report ends with a line ending")
 }
 
 const quick = """

@@ -45,4 +45,4 @@ grep -v '^grain' "$measured" | timeout 5 "$PROGRAM" - > out 2> errors &
 read -r warning < errors || { echo 'expected a warning before the odds, but got none'; exit 1; }
 kill $!
 wait
-echo "$warning" | grep -F 'stutter: scene "plain" has fine sizes and no grain'
+echo "$warning" | grep -qF 'stutter: scene "plain" has fine sizes and no grain'
