@@ -272,6 +272,12 @@ One card:
 - No odds are worked out for a `--card` NAME that no card has, and a NAME that a card has is never
   refused as unknown. What `--card` prints is only tested.
 
+The warning:
+- When work on the odds begins, a warning has been given if and only if a scene was found to need a
+  grain, and it's about that scene. There's never a second warning, or a later one. **Finding the
+  first fine scene, and no scene if there's a grain, is only tested,** as is the warning's text.
+- A description that's refused in reading, or an unknown `--card` NAME, gets no warning.
+
 Two proofs check the model itself:
 - A burst always lasts if all of its pictures are sure to fit together, unless a grain rounds it up.
 - It never lasts if they're sure to be more than the buffer can hold and the card can write, unless
@@ -305,5 +311,6 @@ test/reference.py compares every word of 1,280 reports with a separate calculati
 seconds. They include bursts of up to 40 frames, with rare sizes and rare pauses, and spells on both
 sides of 10 ticks. Each of its 120 cameras with a grain is run without it too, to see that the
 ranges hold the answers. It also compares each report with what `--card` prints for each of its
-cards. test/many_shots.sh runs the sports camera with 300 and 10,000 shots for each scene.
-slow/fine_tick.sh, which the gate doesn't run, checks the 41 frames above.
+cards, and checks each run's warning. test/many_shots.sh runs the sports camera with 300 and 10,000
+shots for each scene, and sees that the measured camera with no grain is warned about while it's
+still running. slow/fine_tick.sh, which the gate doesn't run, checks the 41 frames above.

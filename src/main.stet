@@ -27,6 +27,20 @@ fn make_report(input: [u8], options: Options) -> Text {
     }
   }
 
+  // By the time that the wait begins, a scene that needs a grain has had its one warning.
+  claim before answers.work_out(described) {
+    if warning.scene_needing_grain(described) is some(scene) {
+      warn_about(scene) returned _
+    } else {
+      warn_about never called
+    }
+  }
+
+  claim before warn_about(_) { warn_about never called and answers.work_out never called }
+
+  // A description that can't be read, or lacks the card, gets no warning.
+  claim before warn_about(_) { report.read_description returned _ }
+
   text = input.utf8() else fail Mistake { line: none, message: "the description isn't UTF-8" }
   only_card = options.card?.text()
   given = report.read_description(text.trim_prefix("\u{feff}"), only_card)
