@@ -170,6 +170,7 @@ test "--card shows that card's tables and rows, in columns that fit them" with s
       plain     budget      5       100%
       detailed  budget      3   89.6250%
 
+      The lines below cover every card, including those not shown
       Advertised count at 90% confidence: 3 frames
       Extra memory to advertise 4 frames: 10 MB, for a buffer of 50 MB
       """)
@@ -220,6 +221,7 @@ test "--card takes a whole name with its spaces and capitals, and works with --e
       plain     budget SD      5  1
       detailed  budget SD      2  5/16
 
+      The lines below cover every card, including those not shown
       Advertised count at 90% confidence: 2 frames
       Extra memory to advertise 4 frames: 15 MB, for a buffer of 55 MB
       """)
@@ -264,11 +266,100 @@ test "--card works with a grain" with scenarios {
       Scene  Card  Count  At most  Reaches 6
       field  slow      4        8    0.3173%
 
+      The lines below cover every card, including those not shown
       Advertised count at 75% confidence: 4 frames
       Extra memory to advertise 6 frames: 12 MB, for a buffer of 42 MB
       Without the grain, the count would be from 4 to 8
       Without the grain, the extra memory would be from 0 to 12 MB
       """)
+  })
+}
+
+test "--card says that the answers and the caution cover a card that isn't shown" with scenarios {
+  text = """
+    buffer 40 MB
+    frame-rate 10 fps
+    ticks-per-frame 1
+    burst 5 frames
+    confidence 9/10
+    target 4 frames
+    scene detailed
+      size 10 MB 1/2
+      size 20 MB 1/2
+    card fast
+      speed 200 MB/s
+    card budget
+      speed 100 MB/s
+      writes-for 2/5 s
+      pauses-for 1/5 s
+      starts writing
+    """
+
+  with_tool(() => {
+    expect_report(run_command("--card fast -", input: text), """
+      Bursts of 5 frames at 10 fps, with a buffer of 40 MB
+
+      Scene detailed, card fast
+      Frame  First delayed  None delayed yet
+        1-5             0%              100%
+       none           100%
+
+      Scene     Card  Count  Reaches 4
+      detailed  fast      5       100%
+
+      The lines below cover every card, including those not shown
+      Advertised count at 90% confidence: 3 frames
+      Extra memory to advertise 4 frames: 10 MB, for a buffer of 50 MB
+
+      Caution: card budget has a spell that averages fewer than 10 ticks
+      Bursts may be shorter than shown, so raise ticks-per-frame to 5 or more
+      """)
+  })
+}
+
+test "--card says that the ranges cover a card that isn't shown" with scenarios {
+  text = """
+    buffer 30 MB
+    frame-rate 10 fps
+    ticks-per-frame 1
+    burst 6 frames
+    confidence 3/4
+    target 5 frames
+    grain 2 MB
+    scene field
+      shot 7500000 B
+      shot 12000000 B
+    card slow
+      speed 55 MB/s
+    card fast
+      speed 160 MB/s
+    """
+
+  with_tool(() => {
+    expect_report(run_command("--exact --card fast -", input: text), """
+      Bursts of 6 frames at 10 fps, with a buffer of 30 MB
+      Rounded up to a grain of 2 MB
+
+      Scene field, card fast
+      Frame  First delayed  None delayed yet
+        1-6  0              1
+       none  1
+
+      Scene  Card  Count  At most  Reaches 5
+      field  fast      6        6  1
+
+      The lines below cover every card, including those not shown
+      Advertised count at 75% confidence: 3 frames
+      Extra memory to advertise 5 frames: 6 MB, for a buffer of 36 MB
+      Without the grain, the count would be from 3 to 6
+      Without the grain, the extra memory would be from 0 to 6 MB
+      """)
+  })
+}
+
+test "--help says that the answers cover every card" with scenarios {
+  with_tool(() => {
+    expect run_command("--help").stdout.contains("the answers cover every card")
   })
 }
 

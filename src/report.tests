@@ -184,6 +184,7 @@ test "the count, the memory and the caution cover the cards that aren't shown" {
     Scene  Card  Count  Reaches 3
     plain  calm      3  9/10
 
+    The lines below cover every card, including those not shown
     Advertised count at 75% confidence: 2 frames
     Extra memory to advertise 3 frames: 15 MB, for a buffer of 45 MB
 

@@ -14,9 +14,10 @@ expect_line 'Extra memory to advertise 100 frames: 1679 MB, for a buffer of 2679
 expect_line 'Caution: card fast has a spell that averages fewer than 10 ticks'
 expect_line 'Bursts may be shorter than shown, so raise ticks-per-frame to 5 or more'
 
-# The fast card's report is the whole one, less the budget card's tables and rows. Only the widths
-# of the summary's columns may differ.
-sed -e '/^Scene .*, card budget$/,/^$/d' -e '/^[a-z]*  *budget /d' out | tr -s ' ' > expected
+# The fast card's report is the whole one, less the budget card's tables and rows, and with a line
+# that says what the answers cover. Only the widths of the summary's columns may differ.
+sed -e '/^Scene .*, card budget$/,/^$/d' -e '/^[a-z]*  *budget /d' -e '/^Advertised count/i\
+The lines below cover every card, including those not shown' out | tr -s ' ' > expected
 "$PROGRAM" --card fast "$examples/sports.camera" | tr -s ' ' | diff expected -
 
 # An unknown card is refused without waiting for the odds, which would take minutes here.
