@@ -194,6 +194,33 @@ test "the count, the memory and the caution cover the cards that aren't shown" {
     """
 }
 
+type Speed = u8 where it <= 20
+type Speeds = List<Speed> where 1 <= it.size <= 4
+
+test "a report says that it covers cards not shown just if it leaves one out" (
+  speeds: Speeds,
+  has_two_scenes: Bool,
+  has_grain: Bool,
+  style: Style,
+) {
+  var text = "buffer 30 MB\nframe-rate 1 fps\nticks-per-frame 1\nburst 4\nconfidence 1\ntarget 4\n"
+  text.add("scene plain\nsize 15 MB 1\n")
+  if has_two_scenes { text.add("scene detailed\nsize 20 MB 1\n") }
+  if has_grain { text.add("grain 2 MB\n") }
+  for index, speed in speeds { text.add("card c{index}\nspeed {speed} MB/s\n") }
+
+  names = List.filled_by(speeds.size, index => "c{index}")
+  report = if each(false, true) { written(text, style, each(names)) } else { written(text, style) }
+  if names.all(name => report.contains(", card {name}\n")) {
+    expect not report.contains("not shown") and report.contains("\n\nAdvertised count")
+  } else {
+    expect report.count("not shown") == 1
+    expect report.contains(
+      "\n\nThe lines below cover every card, including those not shown\nAdvertised count"
+    )
+  }
+}
+
 test "shots are exact to the byte if there's no grain" {
   text = """
     buffer 40 MB

@@ -369,6 +369,8 @@ def check_each_card(camera, whole, options):
         return blocks[0], blocks[1:at], rows, blocks[at + 1:]
 
     opening, tables, (headings, *rows), ending = parts(whole)
+    if len(camera.cards) > 1:
+        ending[0] = "The lines below cover every card, including those not shown\n" + ending[0]
     for card in (f"c{index}" for index in range(len(camera.cards))):
         own_tables = [table for table in tables if f", card {card}\n" in table]
         own_rows = [row for row in rows if row[1] == card]
