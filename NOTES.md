@@ -1,10 +1,7 @@
 # Notes
 
 ## Open questions about the spec
-- With `--card`, should the lines after the summary be about that card alone? The ticket only says
-  that they keep their wording and order. They're still about every card, as SPEC.md and rules 4, 5
-  and 8 ask, since one fast card's count isn't safe to advertise. So they can differ from those for
-  a copy with the other cards deleted, and the odds of every card still have to be worked out.
+None.
 
 ## Rules that must always hold
 1. The odds are exact: they're what I'd get by listing every way that a burst can go. With a grain,
@@ -21,8 +18,9 @@
 10. A grain never makes a burst look safer. No chance of lasting is higher than without it, and the
     counts and extra memory that I'd get without it lie within the report's ranges.
 11. A description with no grain is never approximated.
-12. `--card` only leaves things out. Each table that's shown, and each value in a summary row, is
-    just as it is in the whole report.
+12. With `--card`, each table that's shown, each value in a summary row and the answers are just as
+    they are in the whole report. A report says that it covers cards not shown if and only if it
+    leaves one out.
 13. I'm warned, before the wait, if and only if there's a fine scene and no grain.
 
 ## Other rules

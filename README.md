@@ -138,6 +138,10 @@ with 2, with no wait for the odds.
 
 **The lines after the summary are still about every card.** The advertised count, the extra memory,
 their ranges and the caution are the whole report's, so they may come from a card that isn't shown.
+Whenever a card is left out, the report says so directly above "Advertised count":
+
+    The lines below cover every card, including those not shown
+
 The shown card's own counts are under "Count". Every card's odds are still worked out, so `--card`
 saves little time.
 
@@ -301,8 +305,8 @@ Only tested:
 - Writing the numbers in the report's opening lines, and in the lines on the advertised count, the
   extra memory and their ranges.
 - Reading the command line, and the exit codes.
-- That `--card` leaves out the other cards' tables and rows, and changes nothing else but the
-  summary's widths.
+- That `--card` leaves out the other cards' tables and rows, says that the answers cover every card
+  just if it has left one out, and changes nothing else but the summary's widths.
 - That frames which may share a row do, and that a table ends as soon as a stall is certain.
 - That the model is right in the cases that its two proofs leave out. Tests compare it with a list
   of every way that a burst can go.

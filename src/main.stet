@@ -14,7 +14,7 @@ import ./warning
 data Options {
   file: cli.FileOrDash,  // the camera's description, or - for standard input
   exact: List<Bool>,     // print each chance as a fraction
-  card: cli.AnyText?,    // show only this card's tables and summary rows
+  card: cli.AnyText?,    // show only this card's tables and rows; the answers cover every card
 }
 
 Options is cli.Cli { file as "FILE", card as "--card NAME" }

@@ -60,6 +60,10 @@ pub fn write(given: Description, style: Style, only_card: Str? = none) -> Text {
   }
 
   report.add("\n{unicode.format_table(summary, aligns)}\n")
+  if only_card is not none and given.cards.size > 1 {
+    report.add("The lines below cover every card, including those not shown\n")
+  }
+
   report.add(count_line(given, found.shown.rating))
   report.add(memory_line(given, found.shown))
   if found.rounded_down is some(down) { report.add(range_lines(found.shown, down)) }
