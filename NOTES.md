@@ -24,11 +24,12 @@ None.
 13. I'm warned, before the wait, if and only if there's a fine scene and no grain.
 
 ## Other rules
-The owner has settled the first five, and README.md says what each costs.
+The owner has settled the first six, and README.md says what each costs.
 - Pauses have random lengths: after each tick the card changes state with a fixed chance.
 - A card starts as it would be at a random moment, unless its description says.
 - Memory is freed bit by bit, as the card writes.
 - Sizes are drawn independently, from the scene's odds.
+- A scene lasts for the whole burst.
 - There's no limit on time or memory, and the program approximates only if it's given a `grain`.
 - A grain rounds two amounts: each picture's size, and what the buffer holds when a frame is due,
   before the frame is tried. It rounds nothing else. The report is about the burst that rounds them
@@ -53,7 +54,7 @@ The owner has settled the first five, and README.md says what each costs.
   before the refusals that take a calculation. So a run can be warned and then refused.
 - A chance that equals the confidence meets it. A confidence of 100% is allowed, and 0% isn't.
 - The advertised count may be 0. It's never more than `burst`, and the report says when it's all of it.
-- Each scene is paired with each card, and lasts for the whole burst.
+- Each scene is paired with each card.
 - Frames that can't stall share a row. Without `--exact`, so do neighbors that are each below 0.0001%.
   A row always ends at the pair's own count, and a table ends once a stall is certain.
 - The likeliest row has a bar of 30 marks, and the others are in proportion, rounded down. So a row

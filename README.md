@@ -89,6 +89,19 @@ examples/sports.camera gets 34 frames. A real camera may differ from the model i
   which just misses the confidence.
 - **Sizes are drawn independently.** If large pictures come in runs, list a scene of only large
   pictures too. The count is then 26.
+- **The scene mustn't change during a burst.** A change from one listed scene to another can be
+  worse than either. Take another camera, at 10 fps with a 100 MB/s card that never pauses. Its
+  scene `steady` has only pictures of 14 MB, and `mixed` has 2 MB (90%) and 40 MB (10%). The report
+  says that a buffer of 120 MB gives 20 frames at 99%. With that buffer, 15 frames of `steady` and
+  then 5 of `mixed` have a chance of under 97%.
+
+To cover a burst that changes scene, add a scene that's at least as likely as each of them to exceed
+any size. For `steady` and `mixed` that's the one below, and the 20 frames then need a buffer of
+246 MB.
+
+    scene changing
+      size 14 MB 90%
+      size 40 MB 10%
 
 Without a grain, nothing is approximated, and "Time and memory" below says what that costs.
 

@@ -516,3 +516,84 @@ test "a grain needn't divide the buffer, the memory step or what a card writes" 
     Bursts may be shorter than shown, so raise ticks-per-frame to 10 or more
     """
 }
+
+// README.md gives these figures, for a scene that changes during a burst.
+const two_scenes = """
+  buffer 100 MB
+  frame-rate 10 fps
+  ticks-per-frame 1
+  burst 20 frames
+  confidence 99/100
+  target 20 frames
+  scene steady
+    size 14 MB 1
+  scene mixed
+    size 2 MB 9/10
+    size 40 MB 1/10
+  card c
+    speed 100 MB/s
+  """
+
+test "each scene lasts for the whole burst" {
+  expect written(two_scenes) == """
+    Bursts of 20 frames at 10 fps, with a buffer of 100 MB
+
+    Scene steady, card c
+    Frame  First delayed  None delayed yet
+     1-20             0%              100%
+     none           100%
+
+    Scene mixed, card c
+    Frame  First delayed  None delayed yet
+      1-3             0%              100%
+        4        0.0100%          99.9900%  #
+        5        0.0360%          99.9540%  #####
+        6        0.0810%          99.8730%  ############
+        7        0.1458%          99.7272%  ######################
+        8        0.1313%          99.5959%  ###################
+        9        0.1280%          99.4680%  ###################
+       10        0.1365%          99.3316%  ####################
+       11        0.1568%          99.1748%  #######################
+       12        0.1890%          98.9859%  ############################
+       13        0.1787%          98.8072%  ###########################
+       14        0.1740%          98.6333%  ##########################
+       15        0.1754%          98.4580%  ##########################
+       16        0.1833%          98.2748%  ###########################
+       17        0.1981%          98.0767%  ##############################
+       18        0.1923%          97.8845%  #############################
+       19        0.1889%          97.6956%  ############################
+       20        0.1885%          97.5072%  ############################
+     none       97.5072%
+
+    Scene   Card  Count  Reaches 20
+    steady  c        20        100%
+    mixed   c        11    97.5072%
+
+    Advertised count at 99% confidence: 11 frames
+    Extra memory to advertise 20 frames: 20 MB, for a buffer of 120 MB
+    """
+}
+
+// Returns the chance, in 100,000, that 15 frames of `steady` and then 5 of `mixed` all fit.
+fn changing_chance(buffer: Int) -> Int {
+  var total = 0
+  for large_frames in 0..1 << 5 {
+    var used = 15 * (14 - 10), chance = 1
+    for frame in 0..5 {
+      (size, tenths) = if ((large_frames >> frame) & 1) == 1 { (40, 1) } else { (2, 9) }
+      chance *= if used + size <= buffer { tenths } else { 0 }
+      used += size - 10
+    }
+
+    total += chance
+  }
+
+  total
+}
+
+test "a burst that changes scene is covered by a scene that's as likely to exceed any size" {
+  expect changing_chance(120) == 96_957
+  expect written("{two_scenes}\nscene changing\nsize 14 MB 90%\nsize 40 MB 10%")
+    .ends_with("\nExtra memory to advertise 20 frames: 146 MB, for a buffer of 246 MB")
+  expect changing_chance(246) >= 99_000
+}
