@@ -597,3 +597,38 @@ test "a burst that changes scene is covered by a scene that's as likely to excee
     .ends_with("\nExtra memory to advertise 20 frames: 146 MB, for a buffer of 246 MB")
   expect changing_chance(246) >= 99_000
 }
+
+test "a count of 1,000 or more is written the same way everywhere" {
+  text = """
+    buffer 1109 MB
+    frame-rate 10 fps
+    ticks-per-frame 1
+    burst 1200 frames
+    confidence 99/100
+    target 1150 frames
+    grain 1 MB
+    scene plain
+      size 10 MB 1
+    card steady
+      speed 90 MB/s
+    """
+
+  expect written(text) == """
+    Bursts of 1200 frames at 10 fps, with a buffer of 1109 MB
+    Rounded up to a grain of 1 MB
+
+    Scene plain, card steady
+     Frame  First delayed  None delayed yet
+    1-1100             0%              100%
+      1101           100%                0%  ##############################
+      none             0%
+
+    Scene  Card    Count  At most  Reaches 1150
+    plain  steady   1100     1100            0%
+
+    Advertised count at 99% confidence: 1100 frames
+    Extra memory to advertise 1150 frames: 50 MB, for a buffer of 1159 MB
+    Without the grain, the count would be 1100
+    Without the grain, the extra memory would be 50 MB
+    """
+}
