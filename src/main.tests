@@ -618,6 +618,55 @@ test "a refusal that takes a calculation comes after the warning" with scenarios
   })
 }
 
+// Returns true if two digits have just a comma, or any other mark that groups digits, between them.
+fn has_separator(text: Str) -> Bool {
+  chars = text.char_list()
+  any at in 2..chars.size {
+    chars[at - 2].is_digit()
+      and chars[at].is_digit()
+      and chars[at - 1] is ',' | '_' | '\'' | '\u{a0}' | '\u{202f}'
+  }
+}
+
+type Thousands = Int where 1000 <= it <= 1200
+
+test "no number in a report or a message has a separator, so a count can be a target" (
+  count: Thousands,
+  more_frames: u32,
+  has_grain: Bool,
+) with scenarios {
+  // The card writes nothing, so the buffer holds just `count` pictures. Every number is large, as
+  // are those of the lines.
+  burst = 2 * count + more_frames
+  text = "\n".repeat(count) + """
+    buffer {count} GB
+    frame-rate {count} fps
+    ticks-per-frame 1
+    burst {burst}
+    confidence 100%
+    {if has_grain { "grain 1 GB" } else { "" }}
+    scene plain
+    size 1 GB 100%
+    card stuck
+    speed 0 MB/s
+    target
+    """
+
+  with_tool(() => {
+    report = run_command("-", input: "{text} {count + 1}").stdout
+    expect not has_separator(report)
+
+    (_, some(rest)) = report.cut_text("confidence: ") else panic("a report has a count")
+    expect run_command("-", input: "{text} {rest.cut('\n').0}").stdout
+      .contains("\nExtra memory to advertise {count} frames: none\n")
+
+    for wrong in ["{burst + 1}", "1\ntarget 1", "1\nscene odd\nsize 1 MB 1/{count}", "1,000"] {
+      refusal = run_command("-", input: "{text} {wrong}")
+      expect refusal.exit_code == 1 and not has_separator(refusal.stderr)
+    }
+  })
+}
+
 test "a reader that goes away ends the tool with 141" with scenarios {
   with_tool(() => {
     process = start_command("pocket")
