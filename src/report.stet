@@ -144,6 +144,9 @@ fn caution_lines(found: Caution) -> List<Text> {
   lines
 }
 
-fn frames(count: Int) -> Text { count.with_noun("frame", "frames") }
+// `with_noun` would write 1,100, which a description refuses.
+fn frames(count: Int) -> Text {
+  if count == 1 { "1 frame" } else { "{count} frames" }
+}
 
 fn megabytes(amount: Fraction) -> Text { "{numbers.decimal(amount)} MB" }
