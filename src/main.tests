@@ -100,6 +100,44 @@ test "a scene with sizes and shots, or a grain of 0, exits with 1" with scenario
   })
 }
 
+test "a size's percent sign may follow a space, but the size still needs a unit" with scenarios {
+  text = """
+    buffer 40 MB
+    frame-rate 10 fps
+    ticks-per-frame 1
+    burst 4 frames
+    confidence 90 %
+    target 4 frames
+    scene detailed
+      size 10 MB 50 %
+      size 20 MB 50%
+    card steady
+      speed 100 MB/s
+    """
+
+  with_tool(() => {
+    expect_report(run_command("-", input: text), """
+      Bursts of 4 frames at 10 fps, with a buffer of 40 MB
+
+      Scene detailed, card steady
+      Frame  First delayed  None delayed yet
+        1-3             0%              100%
+          4        6.2500%          93.7500%  ##############################
+       none       93.7500%
+
+      Scene     Card    Count  Reaches 4
+      detailed  steady      4   93.7500%
+
+      Advertised count at 90% confidence: 4 frames, which is the whole burst
+      Extra memory to advertise 4 frames: none
+      """)
+    expect run_command("-", input: text.replace("10 MB", "10")) == CommandResult {
+      exit_code: 1,
+      stderr: "stutter: line 8: size should be written as in \"size 24 MB 60%\"\n",
+    }
+  })
+}
+
 test "a target that needs more memory than can be counted is refused" with scenarios {
   with_tool(() => {
     expect run_changed("20 MB", "{1 << 59} MB") == CommandResult {
