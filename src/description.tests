@@ -416,6 +416,33 @@ test "each line takes its own units and no others, and only a speed may be 0" {
   }
 }
 
+test "on every line, space between a number and its unit makes no difference" {
+  var lines = complete_lines()
+  index = each(0..lines.size)
+  words = lines[index].replace("%", " %").words().map(word => "{word}")
+  lines[index] = words[0]
+  for at in 1..words.size {
+    follows_number = words[at - 1].to_int() is not none
+    lines[index].add("{if follows_number { each("", " ", " \t ") } else { " " }}{words[at]}")
+  }
+
+  expect parse(lines.join("\n")) == parse(complete)
+}
+
+test "a size that lacks any part but its percent sign, or has one twice, is refused at its line" {
+  var parts: List<Text> = ["20", "MB", "1", "%"]
+  index = each(0..parts.size)
+  if each(false, true) {
+    parts.insert(index, parts[index])
+  } else if parts.remove(index) == "%" {
+    return
+  }
+
+  size = parts.join(" ").replace(" %", each(" %", "%"))
+  expect outcome([no_cards.replace("20 MB 100%", size), "card steady", "speed 100 MB/s"])
+    == `8: size should be written as in "size 24 MB 60%"`
+}
+
 test "a word in capitals, or a heading for the camera, isn't guessed at" {
   var lines = complete_lines()
   index = each(0..lines.size)
