@@ -57,9 +57,9 @@ This is examples/pocket.camera:
 | `starts` | Optional, for a card that pauses: `writing`, `paused`, or by default `either`, in proportion to those averages |
 
 A number is written as `12`, `29.97` or `1/3`, and a chance as `25%`, `0.25` or `1/4`. Memory is in
-`B`, `kB`, `MB` or `GB` (powers of 1,000), speed in those with `/s`, and time in `ms` or `s`. A `#`
-begins a comment. A number with a comma is refused, and reports and messages write every number
-without separators, so a count can be copied into `target`.
+`B`, `kB`, `MB` or `GB` (powers of 1,000), speed in those with `/s`, and time in `ms` or `s`. Space
+before a unit or a `%` is optional. A number with a comma is refused, and reports and messages write
+every number without separators, so a count can be copied into `target`. A `#` begins a comment.
 
 ## The model
 The buffer starts empty. When a frame is due, its size is drawn from the scene's odds, and it's

@@ -284,7 +284,8 @@ fn Entry.chance(self) -> Fraction {
 }
 
 fn Entry.size_and_chance(self) -> (Positive, Fraction) {
-  (amount, some(odds)) = @value.cut_last(' ') else fail @misspelled()
+  value = @value.replace(" %", "%")  // This makes the chance one word.
+  (amount, some(odds)) = value.cut_last(' ') else fail @misspelled()
   (Entry { ..self, value: amount }.megabytes(), Entry { ..self, value: odds }.chance())
 }
 
