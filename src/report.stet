@@ -13,6 +13,8 @@ pub data UnknownCard { name: Text }
 
 // Reads a description, which has to have `only_card`.
 pub fn read_description(text: Str, only_card: Str?) -> Description {
+  claim if succeeds and only_card is some(name) { result.cards.any(card => card.name == name) }
+
   // A card that's there is never refused as unknown.
   claim if fails UnknownCard(_) {
     description.parse(text) returns described
