@@ -41,8 +41,9 @@ describe 10000 | expect_ranges 'from 30 to 31' 'from 1972 to 2126 MB'
 # With no grain, this run would take all the memory there is. So the warning has to come while it's
 # still going, and the run is stopped as soon as it does.
 mkfifo errors
-grep -v '^grain' "$measured" | timeout 5 "$PROGRAM" - > out 2> errors &
-read -r warning < errors || { echo 'expected a warning before the odds, but got none'; exit 1; }
+grep -v '^grain' "$measured" | "$PROGRAM" - > out 2> errors &
+warning=$(timeout 5 head -n 1 errors) || true
 kill $!
 wait
-echo "$warning" | grep -qF 'stutter: scene "plain" has fine sizes and no grain'
+echo "$warning" | grep -qF 'stutter: scene "plain" has fine sizes and no grain' \
+  || { echo "expected a warning before the odds, but got '$warning'"; exit 1; }
