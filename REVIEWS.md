@@ -1,5 +1,7 @@
 # Reviews
 
+The owner has since settled every question below. README.md and NOTES.md say what holds today.
+
 ## 2027-01-09, at 29cd25d: no bug found
 This one looked where the review below didn't. Its four questions are still open.
 
