@@ -23,7 +23,7 @@ test "the report for a file or standard input" with scenarios {
   })
 }
 
-test "--exact prints fractions" with scenarios {
+test "--exact prints fractions, and may be repeated" with scenarios {
   with_tool(() => {
     report = run_command("--exact pocket").stdout
 
@@ -31,6 +31,7 @@ test "--exact prints fractions" with scenarios {
     expect report.contains("\n    3  1/32           31/32\n")
     expect report.contains("\n none  557/1024\n")
     expect report.contains("\ndetailed  budget      3  25/32\n")
+    expect run_command("--exact pocket --exact") == run_command("--exact pocket")
   })
 }
 
@@ -163,349 +164,6 @@ fn expect_report(run: CommandResult, lines: Str) {
 
 fn wrong_command(message: Str) -> CommandResult {
   CommandResult { exit_code: 2, stderr: "stutter: {message}\n" }
-}
-
-const two_cards = """
-  buffer 40 MB
-  frame-rate 10 fps
-  ticks-per-frame 1
-  burst 5 frames
-  confidence 9/10
-  target 4 frames
-  scene plain
-    size 10 MB 1
-  scene detailed
-    size 10 MB 1/2
-    size 20 MB 1/2
-  card professional
-    speed 200 MB/s
-  card budget
-    speed 100 MB/s
-    writes-for 2 s
-    pauses-for 1 s
-    starts writing
-  """
-
-test "--card shows that card's tables and rows, in columns that fit them" with scenarios {
-  with_tool(() => {
-    expect_report(run_command(each("--card budget -", "- --card budget"), input: two_cards), """
-      Bursts of 5 frames at 10 fps, with a buffer of 40 MB
-
-      Scene plain, card budget
-      Frame  First delayed  None delayed yet
-        1-5             0%              100%
-       none           100%
-
-      Scene detailed, card budget
-      Frame  First delayed  None delayed yet
-        1-2             0%              100%
-          3        0.6250%          99.3750%  #
-          4        9.7500%          89.6250%  ##################
-          5       16.2149%          73.4101%  ##############################
-       none       73.4101%
-
-      Scene     Card    Count  Reaches 4
-      plain     budget      5       100%
-      detailed  budget      3   89.6250%
-
-      The lines below cover every card, including those not shown
-      Advertised count at 90% confidence: 3 frames
-      Extra memory to advertise 4 frames: 10 MB, for a buffer of 50 MB
-      """)
-  })
-}
-
-test "--card takes a whole name with its spaces and capitals, and works with --exact"
-    with scenarios {
-  text = """
-    buffer 40 MB
-    frame-rate 10 fps
-    ticks-per-frame 1
-    burst 5 frames
-    confidence 9/10
-    target 4 frames
-    scene plain
-      size 10 MB 1
-    scene detailed
-      size 10 MB 1/2
-      size 20 MB 1/2
-    card Budget
-      speed 150 MB/s
-    card budget SD
-      speed 50 MB/s
-    card budget
-      speed 100 MB/s
-    """
-
-  with_tool(() => {
-    write_file("a.camera", text)
-    expect_report(run_command("a.camera --exact --card 'budget SD'"), """
-      Bursts of 5 frames at 10 fps, with a buffer of 40 MB
-
-      Scene plain, card budget SD
-      Frame  First delayed  None delayed yet
-        1-5  0              1
-       none  1
-
-      Scene detailed, card budget SD
-      Frame  First delayed  None delayed yet
-        1-2  0              1
-          3  1/8            7/8
-          4  9/16           5/16
-          5  1/8            3/16
-       none  3/16
-
-      Scene     Card       Count  Reaches 4
-      plain     budget SD      5  1
-      detailed  budget SD      2  5/16
-
-      The lines below cover every card, including those not shown
-      Advertised count at 90% confidence: 2 frames
-      Extra memory to advertise 4 frames: 15 MB, for a buffer of 55 MB
-      """)
-    expect run_command("a.camera --card budget").stdout.count("\nScene plain, card ") == 1
-  })
-}
-
-test "--card works with a grain" with scenarios {
-  text = """
-    buffer 30 MB
-    frame-rate 10 fps
-    ticks-per-frame 1
-    burst 8 frames
-    confidence 3/4
-    target 6 frames
-    grain 2 MB
-    scene field
-      shot 7500000 B
-      shot 9200000 B
-      shot 9200000 B
-      shot 12000000 B
-    card slow
-      speed 55 MB/s
-    card fast
-      speed 160 MB/s
-    """
-
-  with_tool(() => {
-    expect_report(run_command("--card slow -", input: text), """
-      Bursts of 8 frames at 10 fps, with a buffer of 30 MB
-      Rounded up to a grain of 2 MB
-
-      Scene field, card slow
-      Frame  First delayed  None delayed yet
-        1-3             0%              100%
-          4       14.4532%          85.5468%  ######
-          5       68.3594%          17.1875%  ##############################
-          6       16.8702%           0.3173%  #######
-          7        0.3174%                0%
-       none             0%
-
-      Scene  Card  Count  At most  Reaches 6
-      field  slow      4        8    0.3173%
-
-      The lines below cover every card, including those not shown
-      Advertised count at 75% confidence: 4 frames
-      Extra memory to advertise 6 frames: 12 MB, for a buffer of 42 MB
-      Without the grain, the count would be from 4 to 8
-      Without the grain, the extra memory would be from 0 to 12 MB
-      """)
-  })
-}
-
-test "--card says that the answers and the caution cover a card that isn't shown" with scenarios {
-  text = """
-    buffer 40 MB
-    frame-rate 10 fps
-    ticks-per-frame 1
-    burst 5 frames
-    confidence 9/10
-    target 4 frames
-    scene detailed
-      size 10 MB 1/2
-      size 20 MB 1/2
-    card fast
-      speed 200 MB/s
-    card budget
-      speed 100 MB/s
-      writes-for 2/5 s
-      pauses-for 1/5 s
-      starts writing
-    """
-
-  with_tool(() => {
-    expect_report(run_command("--card fast -", input: text), """
-      Bursts of 5 frames at 10 fps, with a buffer of 40 MB
-
-      Scene detailed, card fast
-      Frame  First delayed  None delayed yet
-        1-5             0%              100%
-       none           100%
-
-      Scene     Card  Count  Reaches 4
-      detailed  fast      5       100%
-
-      The lines below cover every card, including those not shown
-      Advertised count at 90% confidence: 3 frames
-      Extra memory to advertise 4 frames: 10 MB, for a buffer of 50 MB
-
-      Caution: card budget has a spell that averages fewer than 10 ticks
-      Bursts may be shorter than shown, so raise ticks-per-frame to 5 or more
-      """)
-  })
-}
-
-test "--card says that the ranges cover a card that isn't shown" with scenarios {
-  text = """
-    buffer 30 MB
-    frame-rate 10 fps
-    ticks-per-frame 1
-    burst 6 frames
-    confidence 3/4
-    target 5 frames
-    grain 2 MB
-    scene field
-      shot 7500000 B
-      shot 12000000 B
-    card slow
-      speed 55 MB/s
-    card fast
-      speed 160 MB/s
-    """
-
-  with_tool(() => {
-    expect_report(run_command("--exact --card fast -", input: text), """
-      Bursts of 6 frames at 10 fps, with a buffer of 30 MB
-      Rounded up to a grain of 2 MB
-
-      Scene field, card fast
-      Frame  First delayed  None delayed yet
-        1-6  0              1
-       none  1
-
-      Scene  Card  Count  At most  Reaches 5
-      field  fast      6        6  1
-
-      The lines below cover every card, including those not shown
-      Advertised count at 75% confidence: 3 frames
-      Extra memory to advertise 5 frames: 6 MB, for a buffer of 36 MB
-      Without the grain, the count would be from 3 to 6
-      Without the grain, the extra memory would be from 0 to 6 MB
-      """)
-  })
-}
-
-test "--help says that the answers cover every card" with scenarios {
-  with_tool(() => {
-    expect run_command("--help").stdout.contains("the answers cover every card")
-  })
-}
-
-test "--card leaves a report on one card whole, with its caution" with scenarios {
-  text = """
-    buffer 40 MB
-    frame-rate 10 fps
-    ticks-per-frame 1
-    burst 5 frames
-    confidence 9/10
-    target 4 frames
-    scene detailed
-      size 10 MB 1/2
-      size 20 MB 1/2
-    card budget
-      speed 100 MB/s
-      writes-for 2/5 s
-      pauses-for 1/5 s
-      starts writing
-    """
-
-  with_tool(() => {
-    expect_report(run_command("--card budget -", input: text), """
-      Bursts of 5 frames at 10 fps, with a buffer of 40 MB
-
-      Scene detailed, card budget
-      Frame  First delayed  None delayed yet
-        1-2             0%              100%
-          3        3.1250%          96.8750%  ###
-          4       18.7500%          78.1250%  #######################
-          5       23.7305%          54.3945%  ##############################
-       none       54.3945%
-
-      Scene     Card    Count  Reaches 4
-      detailed  budget      3   78.1250%
-
-      Advertised count at 90% confidence: 3 frames
-      Extra memory to advertise 4 frames: 10 MB, for a buffer of 50 MB
-
-      Caution: card budget has a spell that averages fewer than 10 ticks
-      Bursts may be shorter than shown, so raise ticks-per-frame to 5 or more
-      """)
-  })
-}
-
-test "a card's name may begin with a dash, or be a scene's too" with scenarios {
-  name = each("-x", "plain")
-  with_tool(() => {
-    text = two_cards.replace("professional", name)
-    headings = run_command("--card {name} -", input: text).stdout
-      .lines()
-      .filter(line => line.contains(", card "))
-    expect headings.join("\n") == "Scene plain, card {name}\nScene detailed, card {name}"
-  })
-}
-
-test "a name that no card has exits with 2" with scenarios {
-  name = each("Budget", "detailed", "budge", "budget SD", " budget", "", "--exact")
-  with_tool(() => {
-    expect run_command("--card '{name}' -", input: two_cards)
-      == wrong_command("--card: the description has no card \"{name}\"")
-  })
-}
-
-test "a mistake in reading comes before an unknown card" with scenarios {
-  with_tool(() => {
-    expect run_command("--card missing -", input: two_cards.replace("40 MB", "40"))
-      == CommandResult {
-        exit_code: 1,
-        stderr: "stutter: line 1: buffer should be written as in \"buffer 512 MB\"\n",
-      }
-  })
-}
-
-test "a mistake in a card that isn't shown is still refused" with scenarios {
-  text = two_cards.replace("pauses-for 1 s", each("pauses-for 1", "pauses-for 1 ms"))
-  with_tool(() => {
-    refusal = run_command("-", input: text)
-    expect refusal.exit_code == 1
-    expect run_command("--card professional -", input: text) == refusal
-  })
-}
-
-test "--card can't be repeated, but --exact can" with scenarios {
-  with_tool(() => {
-    second = each("--card budget", "--card=budget", "--card professional")
-    expect run_command("--card budget {second} -", input: two_cards)
-      == wrong_command("--card was given twice (see --help)")
-    expect run_command("--exact pocket --exact") == run_command("--exact pocket")
-  })
-}
-
-test "--card needs a name, as --help says" with scenarios {
-  with_tool(() => {
-    expect run_command("pocket --card")
-      == wrong_command("--card needs a value after it: NAME (see --help)")
-    expect run_command("--help").stdout.contains("\n  --card NAME  show only this card's")
-  })
-}
-
-test "a wrong number of arguments names --card, if it was given" with scenarios {
-  with_tool(() => {
-    arguments = each("--card pocket", "--card -", "--card --card budget -", "--card budget SD -")
-    expect run_command(arguments)
-      == wrong_command("expected one NAME after --card, and one FILE (see --help)")
-    expect run_command("--exact")
-      == wrong_command("too few arguments for FILE: expected 1 (see --help)")
-  })
 }
 
 // The sizes of its second scene are multiples of 4 kB, which goes into the buffer 10,000 times.

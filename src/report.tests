@@ -1,8 +1,8 @@
 // Whole reports, with and without a caution.
 
 // Returns the report without its last line ending, which the expected texts can't show.
-fn written(text: Str, style: Style = :percentages, only_card: Str? = none) -> Text {
-  report = write(read_description(text, only_card), style, only_card)
+fn written(text: Str, style: Style = :percentages) -> Text {
+  report = write(read_description(text, none), style)
   report.strip_suffix("\n") else panic("a report ends with a line ending")
 }
 
@@ -168,57 +168,6 @@ test "the caution names just the coarse cards, in order, with --exact too" {
     Caution: card brisk has a spell that averages fewer than 10 ticks
     Bursts may be shorter than shown, so raise ticks-per-frame to 4 or more
     """
-}
-
-// On its own, this card would get all 3 frames, with no extra memory and no caution.
-test "the count, the memory and the caution cover the cards that aren't shown" {
-  expect written(four_cards, :fractions, "calm") == """
-    Bursts of 3 frames at 12.5 fps, with a buffer of 30 MB
-
-    Scene plain, card calm
-    Frame  First delayed  None delayed yet
-      1-2  0              1
-        3  1/10           9/10
-     none  9/10
-
-    Scene  Card  Count  Reaches 3
-    plain  calm      3  9/10
-
-    The lines below cover every card, including those not shown
-    Advertised count at 75% confidence: 2 frames
-    Extra memory to advertise 3 frames: 15 MB, for a buffer of 45 MB
-
-    Caution: card worn has a spell that averages fewer than 10 ticks
-    Caution: card brisk has a spell that averages fewer than 10 ticks
-    Bursts may be shorter than shown, so raise ticks-per-frame to 4 or more
-    """
-}
-
-type Speed = u8 where it <= 20
-type Speeds = List<Speed> where 1 <= it.size <= 4
-
-test "a report says that it covers cards not shown just if it leaves one out" (
-  speeds: Speeds,
-  has_two_scenes: Bool,
-  has_grain: Bool,
-  style: Style,
-) {
-  var text = "buffer 30 MB\nframe-rate 1 fps\nticks-per-frame 1\nburst 4\nconfidence 1\ntarget 4\n"
-  text.add("scene plain\nsize 15 MB 1\n")
-  if has_two_scenes { text.add("scene detailed\nsize 20 MB 1\n") }
-  if has_grain { text.add("grain 2 MB\n") }
-  for index, speed in speeds { text.add("card c{index}\nspeed {speed} MB/s\n") }
-
-  names = List.filled_by(speeds.size, index => "c{index}")
-  report = if each(false, true) { written(text, style, each(names)) } else { written(text, style) }
-  if names.all(name => report.contains(", card {name}\n")) {
-    expect not report.contains("not shown") and report.contains("\n\nAdvertised count")
-  } else {
-    expect report.count("not shown") == 1
-    expect report.contains(
-      "\n\nThe lines below cover every card, including those not shown\nAdvertised count"
-    )
-  }
 }
 
 test "shots are exact to the byte if there's no grain" {
