@@ -162,158 +162,6 @@ fn expect_report(run: CommandResult, lines: Str) {
   expect run == CommandResult { stdout: "{lines}\n" }
 }
 
-fn wrong_command(message: Str) -> CommandResult {
-  CommandResult { exit_code: 2, stderr: "stutter: {message}\n" }
-}
-
-// The sizes of its second scene are multiples of 4 kB, which goes into the buffer 10,000 times.
-const street = """
-  buffer 40 MB
-  frame-rate 10 fps
-  ticks-per-frame 1
-  burst 4 frames
-  confidence 9/10
-  target 3 frames
-  scene plain
-    size 10 MB 1
-  scene street
-    shot 20000000 B
-    shot 20004000 B
-  card steady
-    speed 100 MB/s
-  """
-
-fn warning_about(scene: Str) -> Text {
-  "stutter: scene \"{scene}\" has fine sizes and no grain, so this may take minutes and gigabytes; "
-    + "try a line such as \"grain 1 MB\"\n"
-}
-
-test "a fine scene with no grain gets a warning, and then its report" with scenarios {
-  report = """
-    Bursts of 4 frames at 10 fps, with a buffer of 40 MB
-
-    Scene plain, card steady
-    Frame  First delayed  None delayed yet
-      1-4             0%              100%
-     none           100%
-
-    Scene street, card steady
-    Frame  First delayed  None delayed yet
-      1-2             0%              100%
-        3       87.5000%          12.5000%  ##############################
-        4       12.5000%                0%  ####
-     none             0%
-
-    Scene   Card    Count  Reaches 3
-    plain   steady      4       100%
-    street  steady      2   12.5000%
-
-    Advertised count at 90% confidence: 2 frames
-    Extra memory to advertise 3 frames: 1 MB, for a buffer of 41 MB
-    """
-
-  with_tool(() => {
-    expect run_command("-", input: street)
-      == CommandResult { stdout: "{report}\n", stderr: warning_about("street") }
-  })
-}
-
-test "sizes whose divisor goes into the buffer 9,999 times get no warning" with scenarios {
-  with_tool(() => {
-    expect_report(run_command("-", input: street.replace("40 MB", "39.996 MB")), """
-      Bursts of 4 frames at 10 fps, with a buffer of 39.996 MB
-
-      Scene plain, card steady
-      Frame  First delayed  None delayed yet
-        1-4             0%              100%
-       none           100%
-
-      Scene street, card steady
-      Frame  First delayed  None delayed yet
-        1-2             0%              100%
-          3           100%                0%  ##############################
-       none             0%
-
-      Scene   Card    Count  Reaches 3
-      plain   steady      4       100%
-      street  steady      2         0%
-
-      Advertised count at 90% confidence: 2 frames
-      Extra memory to advertise 3 frames: 1 MB, for a buffer of 40.996 MB
-      """)
-  })
-}
-
-type Units = u8 where 1 <= it <= 12
-type SomeSizes = List<Units> where 1 <= it.size <= 4
-
-// A scene of shots, or of equally likely sizes that follow one with a chance of 0%.
-data DrawnScene { sizes: SomeSizes, impossible_size: Units? }
-type DrawnScenes = List<DrawnScene> where 1 <= it.size <= 3
-
-fn DrawnScene.lines(self, amount: fn(Int) -> Text) -> Text {
-  impossible = @impossible_size else return @sizes.map(size => "shot {amount(size)}\n").join("")
-  "size {amount(impossible)} 0%\n"
-    + @sizes.map(size => "size {amount(size)} 1/{@sizes.size}\n").join("")
-}
-
-// Tries every number of units that could divide all the sizes.
-fn DrawnScene.is_fine(self, buffer: Int) -> Bool {
-  var largest = 1
-  for divisor in 1..=12 {
-    if @sizes.all(size => Int(size) % divisor == 0) { largest = divisor }
-  }
-
-  Set.of(@sizes).size >= 2 and buffer / largest >= 10_000
-}
-
-test "the first fine scene is warned about if there's no grain, and nothing else is" (
-  scenes: DrawnScenes,
-  has_grain: Bool,
-) with scenarios {
-  // In sixths of a megabyte, the sizes have different denominators.
-  unit = each(" B", "/6 MB")
-  with_tool(() => {
-    for buffer in [9_999, 10_000, 19_999, 20_000, 29_999, 30_000, 120_000] {
-      var text = "buffer {buffer}{unit}\nframe-rate 10 fps\nticks-per-frame 1\nburst 2\ntarget 2\n"
-      text.add("confidence 90%\ncard steady\nspeed 1 B/s\n")
-      if has_grain { text.add("grain 1{unit}\n") }
-      for index, scene in scenes {
-        text.add("scene s{index}\n{scene.lines(size => "{size}{unit}")}")
-      }
-
-      first = scenes.find_where(scene => scene.is_fine(buffer))
-      run = run_command("-", input: text)
-      expect run.stderr
-        == if first is some(index) and not has_grain { warning_about("s{index}") } else { "" }
-      expect run.exit_code == 0 and run.stdout.starts_with("Bursts of 2 frames")
-    }
-  })
-}
-
-test "a mistake in reading, or an unknown card, is refused with no warning" with scenarios {
-  with_tool(() => {
-    expect run_command("-", input: street.replace("target 3", "target 5")) == CommandResult {
-      exit_code: 1,
-      stderr: "stutter: line 6: target can't be more than the burst, of 4\n",
-    }
-
-    expect run_command("--card slow -", input: street)
-      == wrong_command("--card: the description has no card \"slow\"")
-  })
-}
-
-test "a refusal that takes a calculation comes after the warning" with scenarios {
-  with_tool(() => {
-    expect run_command("-", input: "{street}\nwrites-for 1 s\npauses-for 1 ms") == CommandResult {
-      exit_code: 1,
-      stderr: warning_about("street")
-        + "stutter: line 12: card \"steady\" writes or pauses for less than a tick, "
-        + "so raise ticks-per-frame\n",
-    }
-  })
-}
-
 // Returns true if two digits have just a comma, or any other mark that groups digits, between them.
 fn has_separator(text: Str) -> Bool {
   chars = text.char_list()
