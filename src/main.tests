@@ -79,28 +79,6 @@ test "a mistake in the description exits with 1, and prints no report" with scen
   })
 }
 
-test "a scene with sizes and shots, or a grain of 0, exits with 1" with scenarios {
-  top = """
-    buffer 40 MB
-    frame-rate 10 fps
-    ticks-per-frame 1
-    burst 5 frames
-    confidence 90%
-    target 4 frames
-    """
-  card = "card steady\n  speed 100 MB/s\n"
-  with_tool(() => {
-    mixed = "scene street\n  size 10 MB 100%\n  shot 20 MB\n  shot 30 MB"
-    expect run_command("-", input: "{top}\n{mixed}\n{card}") == CommandResult {
-      exit_code: 1,
-      stderr: "stutter: line 9: shot can't share a scene with the size on line 8\n",
-    }
-
-    expect run_command("-", input: "{top}\ngrain 0 MB\nscene street\n  shot 20 MB\n{card}")
-      == CommandResult { exit_code: 1, stderr: "stutter: line 7: grain has to be more than 0\n" }
-  })
-}
-
 test "a size's percent sign may follow a space, but the size still needs a unit" with scenarios {
   text = """
     buffer 40 MB

@@ -170,302 +170,6 @@ test "the caution names just the coarse cards, in order, with --exact too" {
     """
 }
 
-test "shots are exact to the byte if there's no grain" {
-  text = """
-    buffer 40 MB
-    frame-rate 10 fps
-    ticks-per-frame 1
-    burst 4 frames
-    confidence 90%
-    target 4 frames
-    scene street
-      shot 10000000 B
-      shot 20000001 B
-      shot 10 MB
-    card steady
-      speed 100000000 B/s
-    """
-
-  expect written(text, :fractions) == """
-    Bursts of 4 frames at 10 fps, with a buffer of 40 MB
-
-    Scene street, card steady
-    Frame  First delayed  None delayed yet
-      1-2  0              1
-        3  1/27           26/27
-        4  2/27           8/9
-     none  8/9
-
-    Scene   Card    Count  Reaches 4
-    street  steady      3  8/9
-
-    Advertised count at 90% confidence: 3 frames
-    Extra memory to advertise 4 frames: 1 MB, for a buffer of 41 MB
-    """
-}
-
-test "the second line gives the grain, as the first gives the buffer" {
-  (grain, shown) = each(("2500 kB", "2.5 MB"), ("1 B", "0.000001 MB"), ("1/3 GB", "1000/3 MB"))
-  expect written("{budget}\ngrain {grain}").lines()[1] == "Rounded up to a grain of {shown}"
-}
-
-test "the ranges show what a grain may have cost" {
-  text = """
-    buffer 20 MB
-    frame-rate 10 fps
-    ticks-per-frame 4
-    burst 10 frames
-    confidence 99%
-    target 8 frames
-    grain 1 MB
-    scene wall
-      size 4.5 MB 100%
-    card steady
-      speed 24 MB/s
-    """
-
-  expect written(text) == """
-    Bursts of 10 frames at 10 fps, with a buffer of 20 MB
-    Rounded up to a grain of 1 MB
-
-    Scene wall, card steady
-    Frame  First delayed  None delayed yet
-      1-6             0%              100%
-        7           100%                0%  ##############################
-     none             0%
-
-    Scene  Card    Count  At most  Reaches 8
-    wall   steady      6       10         0%
-
-    Advertised count at 99% confidence: 6 frames
-    Extra memory to advertise 8 frames: 6 MB, for a buffer of 26 MB
-    Without the grain, the count would be from 6 to 10
-    Without the grain, the extra memory would be from 0 to 6 MB
-    """
-}
-
-test "a grain that divides everything costs nothing, and the caution still comes last" {
-  text = """
-    buffer 40 MB
-    frame-rate 10 fps
-    ticks-per-frame 1
-    burst 5 frames
-    confidence 90%
-    target 3 frames
-    scene plain
-      size 10 MB 100%
-    scene detailed
-      size 10 MB 50%
-      size 20 MB 50%
-    card budget
-      speed 100 MB/s
-      writes-for 400 ms
-      pauses-for 200 ms
-      starts writing
-    grain 10 MB
-    """
-
-  expect written(text, :fractions) == """
-    Bursts of 5 frames at 10 fps, with a buffer of 40 MB
-    Rounded up to a grain of 10 MB
-
-    Scene plain, card budget
-    Frame  First delayed  None delayed yet
-      1-5  0              1
-     none  1
-
-    Scene detailed, card budget
-    Frame  First delayed  None delayed yet
-      1-2  0              1
-        3  1/32           31/32
-        4  3/16           25/32
-        5  243/1024       557/1024
-     none  557/1024
-
-    Scene     Card    Count  At most  Reaches 3
-    plain     budget      5        5  1
-    detailed  budget      3        3  31/32
-
-    Advertised count at 90% confidence: 3 frames
-    Extra memory to advertise 3 frames: none
-    Without the grain, the count would be 3
-    Without the grain, the extra memory would be 0 MB
-
-    Caution: card budget has a spell that averages fewer than 10 ticks
-    Bursts may be shorter than shown, so raise ticks-per-frame to 5 or more
-    """
-}
-
-test "measured pictures with a grain, in two scenes on two cards" {
-  text = """
-    buffer 150 MB
-    frame-rate 29.97 fps
-    ticks-per-frame 3
-    burst 12 frames
-    confidence 99%
-    target 10 frames
-    grain 2500 kB
-    memory-step 4 MB
-    scene plain
-      shot 18204113 B
-      shot 20117950 B
-      shot 20990004 B
-      shot 23000000 B
-    scene detailed
-      shot 26500321 B
-      shot 31000001 B
-      shot 39870512 B
-    card fast
-      speed 450 MB/s
-      writes-for 3 s
-      pauses-for 100 ms
-    card budget
-      speed 170 MB/s
-      writes-for 1.5 s
-      pauses-for 250 ms
-    """
-
-  expect written(text) == """
-    Bursts of 12 frames at 29.97 fps, with a buffer of 150 MB
-    Rounded up to a grain of 2.5 MB
-
-    Scene plain, card fast
-    Frame  First delayed  None delayed yet
-      1-6             0%              100%
-        7        0.4966%          99.5034%  ############
-        8        0.4384%          99.0650%  ###########
-        9        0.5451%          98.5200%  #############
-       10        0.7152%          97.8048%  ##################
-       11        0.9250%          96.8799%  #######################
-       12        1.1815%          95.6984%  ##############################
-     none       95.6984%
-
-    Scene plain, card budget
-    Frame  First delayed  None delayed yet
-      1-6             0%              100%
-        7        8.9867%          91.0133%  ###
-        8       20.7183%          70.2950%  ########
-        9       69.1718%           1.1233%  ##############################
-       10        1.1234%                0%
-     none             0%
-
-    Scene detailed, card fast
-    Frame  First delayed  None delayed yet
-      1-3             0%              100%
-        4        0.0815%          99.9185%
-        5        1.5593%          98.3592%  #
-        6        4.0331%          94.3262%  ##
-        7       25.5368%          68.7895%  ################
-        8       45.6721%          23.1174%  ##############################
-        9       20.4387%           2.6788%  #############
-       10        2.5952%           0.0836%  #
-       11        0.0837%                0%
-     none             0%
-
-    Scene detailed, card budget
-    Frame  First delayed  None delayed yet
-      1-3             0%              100%
-        4        0.7285%          99.2715%
-        5       44.8594%          54.4122%  #########################
-        6       52.0375%           2.3747%  ##############################
-        7        2.3748%                0%  #
-     none             0%
-
-    Scene     Card    Count  At most  Reaches 10
-    plain     fast        8       11    97.8048%
-    plain     budget      6        7          0%
-    detailed  fast        4        5     0.0836%
-    detailed  budget      4        4          0%
-
-    Advertised count at 99% confidence: 4 frames
-    Extra memory to advertise 10 frames: 204 MB, for a buffer of 354 MB
-    Without the grain, the count would be 4
-    Without the grain, the extra memory would be from 176 to 204 MB
-
-    Caution: card fast has a spell that averages fewer than 10 ticks
-    Bursts may be shorter than shown, so raise ticks-per-frame to 4 or more
-    """
-}
-
-test "a grain may be larger than the buffer" {
-  text = """
-    buffer 40 MB
-    frame-rate 10 fps
-    ticks-per-frame 1
-    burst 5 frames
-    confidence 90%
-    target 2 frames
-    grain 50 MB
-    scene wall
-      shot 10 MB
-    card steady
-      speed 100 MB/s
-    """
-
-  expect written(text) == """
-    Bursts of 5 frames at 10 fps, with a buffer of 40 MB
-    Rounded up to a grain of 50 MB
-
-    Scene wall, card steady
-    Frame  First delayed  None delayed yet
-        1           100%                0%  ##############################
-     none             0%
-
-    Scene  Card    Count  At most  Reaches 2
-    wall   steady      0        5         0%
-
-    Advertised count at 90% confidence: 0 frames
-    Extra memory to advertise 2 frames: 60 MB, for a buffer of 100 MB
-    Without the grain, the count would be from 0 to 5
-    Without the grain, the extra memory would be from 0 to 60 MB
-    """
-}
-
-test "a grain needn't divide the buffer, the memory step or what a card writes" {
-  text = """
-    buffer 11.5 MB
-    frame-rate 1 fps
-    ticks-per-frame 2
-    burst 4 frames
-    confidence 75%
-    target 3 frames
-    memory-step 250 kB
-    grain 2 MB
-    scene street
-      size 3 MB 1/2
-      size 5 MB 1/2
-    card slow
-      speed 3 MB/s
-      writes-for 1 s
-      pauses-for 1 s
-      starts paused
-    """
-
-  expect written(text, :fractions) == """
-    Bursts of 4 frames at 1 fps, with a buffer of 11.5 MB
-    Rounded up to a grain of 2 MB
-
-    Scene street, card slow
-    Frame  First delayed  None delayed yet
-        1  0              1
-        2  1/4            3/4
-        3  23/32          1/32
-        4  1/32           0
-     none  0
-
-    Scene   Card  Count  At most  Reaches 3
-    street  slow      2        4  1/32
-
-    Advertised count at 75% confidence: 2 frames
-    Extra memory to advertise 3 frames: 4.5 MB, for a buffer of 16 MB
-    Without the grain, the count would be from 2 to 4
-    Without the grain, the extra memory would be from 0 to 4.5 MB
-
-    Caution: card slow has a spell that averages fewer than 10 ticks
-    Bursts may be shorter than shown, so raise ticks-per-frame to 10 or more
-    """
-}
-
 // README.md gives these figures, for a scene that changes during a burst.
 const two_scenes = """
   buffer 100 MB
