@@ -23,41 +23,9 @@ test "the report for a file or standard input" with scenarios {
   })
 }
 
-test "--exact prints fractions, and may be repeated" with scenarios {
+test "--exact may be repeated" with scenarios {
   with_tool(() => {
-    report = run_command("--exact pocket").stdout
-
-    // Frame 3 is delayed by three large pictures (1/8) and a pause in the second tick (1/4).
-    expect report.contains("\n    3  1/32           31/32\n")
-    expect report.contains("\n none  557/1024\n")
-    expect report.contains("\ndetailed  budget      3  25/32\n")
     expect run_command("--exact pocket --exact") == run_command("--exact pocket")
-  })
-}
-
-// Returns the two lines that come before the pocket camera's caution.
-fn answers(result: CommandResult) -> Text {
-  (above, _) = result.stdout.cut_text("\nCaution: ")
-  above.lines().last_items(2).join("\n")
-}
-
-test "a camera that finishes the burst needs no more memory" with scenarios {
-  with_tool(() => {
-    expect answers(run_changed("90%", "557/1024")) == """
-      Advertised count at 54.39453125% confidence: 5 frames, which is the whole burst
-      Extra memory to advertise 4 frames: none
-      """
-  })
-}
-
-test "a buffer that can't hold one picture advertises nothing" with scenarios {
-  with_tool(() => {
-    result = run_changed("buffer 40 MB", "buffer 9.5 MB\nmemory-step 16 MB")
-    expect result.stdout.contains("\ndetailed  budget      0         0%\n")
-    expect answers(result) == """
-      Advertised count at 90% confidence: 0 frames
-      Extra memory to advertise 4 frames: 48 MB, for a buffer of 57.5 MB
-      """
   })
 }
 
@@ -138,55 +106,6 @@ test "a wrong command line or a missing file exits with 2" with scenarios {
 // Expects a run to print this report, with a last line ending, and nothing else.
 fn expect_report(run: CommandResult, lines: Str) {
   expect run == CommandResult { stdout: "{lines}\n" }
-}
-
-// Returns true if two digits have just a comma, or any other mark that groups digits, between them.
-fn has_separator(text: Str) -> Bool {
-  chars = text.char_list()
-  any at in 2..chars.size {
-    chars[at - 2].is_digit()
-      and chars[at].is_digit()
-      and chars[at - 1] is ',' | '_' | '\'' | '\u{a0}' | '\u{202f}'
-  }
-}
-
-type Thousands = Int where 1000 <= it <= 1200
-
-test "no number in a report or a message has a separator, so a count can be a target" (
-  count: Thousands,
-  more_frames: u32,
-  has_grain: Bool,
-) with scenarios {
-  // The card writes nothing, so the buffer holds just `count` pictures. Every number is large, as
-  // are those of the lines.
-  burst = 2 * count + more_frames
-  text = "\n".repeat(count) + """
-    buffer {count} GB
-    frame-rate {count} fps
-    ticks-per-frame 1
-    burst {burst}
-    confidence 100%
-    {if has_grain { "grain 1 GB" } else { "" }}
-    scene plain
-    size 1 GB 100%
-    card stuck
-    speed 0 MB/s
-    target
-    """
-
-  with_tool(() => {
-    report = run_command("-", input: "{text} {count + 1}").stdout
-    expect not has_separator(report)
-
-    (_, some(rest)) = report.cut_text("confidence: ") else panic("a report has a count")
-    expect run_command("-", input: "{text} {rest.cut('\n').0}").stdout
-      .contains("\nExtra memory to advertise {count} frames: none\n")
-
-    for wrong in ["{burst + 1}", "1\ntarget 1", "1\nscene odd\nsize 1 MB 1/{count}", "1,000"] {
-      refusal = run_command("-", input: "{text} {wrong}")
-      expect refusal.exit_code == 1 and not has_separator(refusal.stderr)
-    }
-  })
 }
 
 test "a reader that goes away ends the tool with 141" with scenarios {

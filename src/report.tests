@@ -1,29 +1,54 @@
-// Whole reports, with and without a caution.
+// Tests what a report says, through the whole command. grain.tests and one_card.tests have what a
+// grain and --card do to it.
+import server/scenarios
+import ./command { report_for, run }
+import ./fraction { ratio, whole }
+import ./sketch { Sketch, detailed, four_cards, pausing_card, plain, scene, steady_card }
 
-// Returns the report without its last line ending, which the expected texts can't show.
-fn written(text: Str, style: Style = :percentages) -> Text {
-  report = write(read_description(text, none), style)
-  report.strip_suffix("\n") else panic("a report ends with a line ending")
+with scenarios
+
+test "--exact prints fractions" {
+  report = report_for(Sketch {}, "--exact")
+
+  // Frame 3 is delayed by three large pictures (1/8) and a pause in the second tick (1/4).
+  expect report.contains("\n    3  1/32           31/32\n")
+  expect report.contains("\n none  557/1024\n")
+  expect report.contains("\ndetailed  budget      3  25/32\n")
 }
 
-const quick = """
-  buffer 30 MB
-  frame-rate 10 fps
-  ticks-per-frame 1
-  burst 200 frames
-  confidence 99%
-  target 100 frames
-  scene street
-    size 5 MB 60%
-    size 10 MB 40%
-  card quick
-    speed 150 MB/s
-    writes-for 10 s
-    pauses-for 100 ms
-  """
+// Returns the two lines that come before the pocket camera's caution.
+fn answer_lines(report: Str) -> Text {
+  (above, _) = report.cut_text("\nCaution: ")
+  above.lines().last_items(2).join("\n")
+}
+
+test "a camera that finishes the burst needs no more memory" {
+  expect answer_lines(report_for(Sketch { confidence: "557/1024" })) == """
+    Advertised count at 54.39453125% confidence: 5 frames, which is the whole burst
+    Extra memory to advertise 4 frames: none
+    """
+}
+
+test "a buffer that can't hold one picture advertises nothing" {
+  report = report_for(Sketch { buffer: "9.5 MB", memory_step: "16 MB" })
+  expect report.contains("\ndetailed  budget      0         0%\n")
+  expect answer_lines(report) == """
+    Advertised count at 90% confidence: 0 frames
+    Extra memory to advertise 4 frames: 48 MB, for a buffer of 57.5 MB
+    """
+}
 
 test "a count that comes from a coarse tick is followed by a caution" {
-  expect written(quick) == """
+  camera = Sketch {
+    buffer: "30 MB",
+    burst: 200,
+    confidence: "99%",
+    target: 100,
+    scenes: [scene("street", ["size 5 MB 60%", "size 10 MB 40%"])],
+    cards: [pausing_card("quick", "150 MB/s", "10 s", "100 ms")],
+  }
+
+  expect report_for(camera) == """
     Bursts of 200 frames at 10 fps, with a buffer of 30 MB
 
     Scene street, card quick
@@ -43,25 +68,8 @@ test "a count that comes from a coarse tick is followed by a caution" {
     """
 }
 
-const budget = """
-  buffer 40 MB
-  frame-rate 10 fps
-  ticks-per-frame 4
-  burst 5 frames
-  confidence 90%
-  target 4 frames
-  scene detailed
-    size 10 MB 50%
-    size 20 MB 50%
-  card budget
-    speed 100 MB/s
-    writes-for 400 ms
-    pauses-for 200 ms
-    starts writing
-  """
-
 test "a pause of 8 ticks gets a caution" {
-  expect written(budget) == """
+  expect report_for(Sketch { ticks_per_frame: 4, scenes: [detailed] }) == """
     Bursts of 5 frames at 10 fps, with a buffer of 40 MB
 
     Scene detailed, card budget
@@ -84,7 +92,7 @@ test "a pause of 8 ticks gets a caution" {
 }
 
 test "a pause of exactly 10 ticks gets no caution" {
-  expect written(budget.replace("ticks-per-frame 4", "ticks-per-frame 5")) == """
+  expect report_for(Sketch { ticks_per_frame: 5, scenes: [detailed] }) == """
     Bursts of 5 frames at 10 fps, with a buffer of 40 MB
 
     Scene detailed, card budget
@@ -103,33 +111,8 @@ test "a pause of exactly 10 ticks gets no caution" {
     """
 }
 
-const four_cards = """
-  buffer 30 MB
-  frame-rate 12.5 fps
-  ticks-per-frame 1
-  burst 3
-  confidence 75%
-  target 3
-  scene plain
-    size 15 MB 100%
-  card worn
-    speed 125 MB/s
-    writes-for 240 ms
-    pauses-for 800 ms
-  card steady
-    speed 125 MB/s
-  card calm
-    speed 125 MB/s
-    writes-for 8 s
-    pauses-for 800 ms
-  card brisk
-    speed 125 MB/s
-    writes-for 4 s
-    pauses-for 400 ms
-  """
-
 test "the caution names just the coarse cards, in order, with --exact too" {
-  expect written(four_cards, :fractions) == """
+  expect report_for(four_cards(), "--exact") == """
     Bursts of 3 frames at 12.5 fps, with a buffer of 30 MB
 
     Scene plain, card worn
@@ -170,25 +153,104 @@ test "the caution names just the coarse cards, in order, with --exact too" {
     """
 }
 
-// README.md gives these figures, for a scene that changes during a burst.
-const two_scenes = """
-  buffer 100 MB
-  frame-rate 10 fps
-  ticks-per-frame 1
-  burst 20 frames
-  confidence 99/100
-  target 20 frames
-  scene steady
-    size 14 MB 1
-  scene mixed
-    size 2 MB 9/10
-    size 40 MB 1/10
-  card c
-    speed 100 MB/s
-  """
+test "a count of 1,000 or more is written the same way everywhere" {
+  camera = Sketch {
+    buffer: "1109 MB",
+    burst: 1200,
+    confidence: "99%",
+    target: 1150,
+    grain: "1 MB",
+    scenes: [plain],
+    cards: [steady_card("steady", "90 MB/s")],
+  }
+
+  expect report_for(camera) == """
+    Bursts of 1200 frames at 10 fps, with a buffer of 1109 MB
+    Rounded up to a grain of 1 MB
+
+    Scene plain, card steady
+     Frame  First delayed  None delayed yet
+    1-1100             0%              100%
+      1101           100%                0%  ##############################
+      none             0%
+
+    Scene  Card    Count  At most  Reaches 1150
+    plain  steady   1100     1100            0%
+
+    Advertised count at 99% confidence: 1100 frames
+    Extra memory to advertise 1150 frames: 50 MB, for a buffer of 1159 MB
+    Without the grain, the count would be 1100
+    Without the grain, the extra memory would be 50 MB
+    """
+}
+
+// Returns true if two digits have just a comma, or any other mark that groups digits, between them.
+fn has_separator(text: Str) -> Bool {
+  chars = text.char_list()
+  any at in 2..chars.size {
+    chars[at - 2].is_digit()
+      and chars[at].is_digit()
+      and chars[at - 1] is ',' | '_' | '\'' | '\u{a0}' | '\u{202f}'
+  }
+}
+
+type Thousands = Int where 1000 <= it <= 1200
+
+test "no number in a report or a message has a separator, so a count can be a target" (
+  count: Thousands,
+  more_frames: u32,
+  has_grain: Bool,
+) {
+  // The card writes nothing, so the buffer holds just `count` pictures. Every number is large, as
+  // are those of the lines.
+  camera = Sketch {
+    buffer: "{count} GB",
+    frame_rate: "{count} fps",
+    burst: 2 * count + more_frames,
+    confidence: "100%",
+    target: count + 1,
+    grain: if has_grain { "1 GB" } else { none },
+    scenes: [scene("plain", ["size 1 GB 100%"])],
+    cards: [steady_card("stuck", "0 MB/s")],
+  }
+
+  text = "\n".repeat(count) + camera.text()
+  report = run("-", text).stdout
+  expect not has_separator(report)
+
+  target_line = "target {camera.target} frames"
+  (_, some(rest)) = report.cut_text("confidence: ") else panic("a report has a count")
+  expect run("-", text.replace(target_line, "target {rest.cut('\n').0}")).stdout
+    .contains("\nExtra memory to advertise {count} frames: none\n")
+
+  for wrong in [
+    text.replace(target_line, "target {camera.burst + 1}"),
+    text.replace(target_line, "target 1,000"),
+    text + "target 1",
+    text + scene("odd", ["size 1 MB 1/{count}"]),
+  ] {
+    refusal = run("-", wrong)
+    expect refusal.exit_code == 1 and not has_separator(refusal.stderr)
+  }
+}
+
+// README.md gives this camera's figures, for a scene that changes during a burst.
+fn two_scenes() -> Sketch {
+  Sketch {
+    buffer: "100 MB",
+    burst: 20,
+    confidence: "99%",
+    target: 20,
+    scenes: [
+      scene("steady", ["size 14 MB 100%"]),
+      scene("mixed", ["size 2 MB 90%", "size 40 MB 10%"]),
+    ],
+    cards: [steady_card("c", "100 MB/s")],
+  }
+}
 
 test "each scene lasts for the whole burst" {
-  expect written(two_scenes) == """
+  expect report_for(two_scenes()) == """
     Bursts of 20 frames at 10 fps, with a buffer of 100 MB
 
     Scene steady, card c
@@ -227,61 +289,40 @@ test "each scene lasts for the whole burst" {
     """
 }
 
-// Returns the chance, in 100,000, that 15 frames of `steady` and then 5 of `mixed` all fit.
-fn changing_chance(buffer: Int) -> Int {
-  var total = 0
-  for large_frames in 0..1 << 5 {
-    var used = 15 * (14 - 10), chance = 1
-    for frame in 0..5 {
-      (size, tenths) = if ((large_frames >> frame) & 1) == 1 { (40, 1) } else { (2, 9) }
-      chance *= if used + size <= buffer { tenths } else { 0 }
-      used += size - 10
-    }
+// The same camera in megabytes, for a burst that has 15 frames of `steady` and then 5 of `mixed`.
+data Picture { megabytes: Int, percent: u64 }
+const steady_pictures: List<Picture> = [Picture { megabytes: 14, percent: 100 }]
 
-    total += chance
+const mixed_pictures: List<Picture> = [
+  Picture { megabytes: 2, percent: 90 },
+  Picture { megabytes: 40, percent: 10 },
+]
+
+const changing_burst = List.filled(15, steady_pictures) + List.filled(5, mixed_pictures)
+const written_per_frame = 10  // The card writes 100 MB/s, and there are 10 frames a second.
+
+// Returns the chance that all these frames fit, by trying every picture that each may have.
+fn chance_of_fitting(frames: [List<Picture>], buffer: Int, used: Int = 0) -> Fraction {
+  pictures = frames.first() else return whole(1)
+  var total = whole(0)
+  for picture in pictures {
+    filled = used + picture.megabytes
+    if filled > buffer { continue }
+
+    rest = chance_of_fitting(frames[1..], buffer, used: max(filled - written_per_frame, 0))
+    total = total.add(ratio(picture.percent, 100).mul(rest))
   }
 
   total
 }
 
 test "a burst that changes scene is covered by a scene that's as likely to exceed any size" {
-  expect changing_chance(120) == 96_957
-  expect written("{two_scenes}\nscene changing\nsize 14 MB 90%\nsize 40 MB 10%")
+  // The report above asks for 120 MB, which isn't enough for 99%.
+  expect chance_of_fitting(changing_burst, buffer: 120) == ratio(96_957, 100_000)
+
+  var camera = two_scenes()
+  camera.scenes.push(scene("changing", ["size 14 MB 90%", "size 40 MB 10%"]))
+  expect report_for(camera)
     .ends_with("\nExtra memory to advertise 20 frames: 146 MB, for a buffer of 246 MB")
-  expect changing_chance(246) >= 99_000
-}
-
-test "a count of 1,000 or more is written the same way everywhere" {
-  text = """
-    buffer 1109 MB
-    frame-rate 10 fps
-    ticks-per-frame 1
-    burst 1200 frames
-    confidence 99/100
-    target 1150 frames
-    grain 1 MB
-    scene plain
-      size 10 MB 1
-    card steady
-      speed 90 MB/s
-    """
-
-  expect written(text) == """
-    Bursts of 1200 frames at 10 fps, with a buffer of 1109 MB
-    Rounded up to a grain of 1 MB
-
-    Scene plain, card steady
-     Frame  First delayed  None delayed yet
-    1-1100             0%              100%
-      1101           100%                0%  ##############################
-      none             0%
-
-    Scene  Card    Count  At most  Reaches 1150
-    plain  steady   1100     1100            0%
-
-    Advertised count at 99% confidence: 1100 frames
-    Extra memory to advertise 1150 frames: 50 MB, for a buffer of 1159 MB
-    Without the grain, the count would be 1100
-    Without the grain, the extra memory would be 50 MB
-    """
+  expect chance_of_fitting(changing_burst, buffer: 246).compare(ratio(99, 100)) >= 0
 }
