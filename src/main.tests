@@ -17,6 +17,44 @@ test "the report for a file or standard input" {
   expect run("-", concat(["\u{feff}", pocket])) == expected
 }
 
+test "a file may have a byte order mark, CR LF, comments, and the camera's lines anywhere" {
+  text = """
+    \u{feff}# The camera's lines may come anywhere.
+    scene coin  toss  # Two sizes.
+    size 10MB 0.5
+    buffer 0.03 GB
+    size 20000 kB 1/2
+    size 90 MB 0%
+
+    card stuck
+    frame-rate 10 fps
+    speed 0 MB/s
+    ticks-per-frame 1
+    burst 4
+    confidence 75%
+    target 3
+    """
+  report = """
+    Bursts of 4 frames at 10 fps, with a buffer of 30 MB
+
+    Scene coin toss, card stuck
+    Frame  First delayed  None delayed yet
+        1             0%              100%
+        2       25.0000%          75.0000%  ############
+        3       62.5000%          12.5000%  ##############################
+        4       12.5000%                0%  ######
+     none             0%
+
+    Scene      Card   Count  Reaches 3
+    coin toss  stuck      2   12.5000%
+
+    Advertised count at 75% confidence: 2 frames
+    Extra memory to advertise 3 frames: 20 MB, for a buffer of 50 MB
+    """
+  expect run("a.camera", file: "{text}\n".replace("\n", "\r\n"))
+    == CommandResult { stdout: "{report}\n" }
+}
+
 test "a sketch that changes nothing is the pocket camera" {
   expect run("-", Sketch {}.text()) == run("-", pocket)
 }
@@ -28,12 +66,20 @@ test "--exact may be repeated" {
 test "a mistake in the description exits with 1, and prints no report" {
   expect run_changed("40 MB", "40")
     == wrong_description(`line 2: buffer should be written as in "buffer 512 MB"`)
+  short = scene("street", ["size 10 MB 50 %", "size 20 MB 45%"])
+  expect run("-", Sketch { burst: 4, target: 3, scenes: [short], cards: [steady] }.text())
+    == wrong_description(`line 7: scene "street" has chances that total 19/20, and not 1`)
   expect run("a.camera", file: [0xff]) == wrong_description("the description isn't UTF-8")
 }
 
 test "a size, or the buffer that the target needs, may be too large to count" {
-  expect run_changed("20 MB", each("1000000000000000000 MB", "{1 << 59} MB"))
-    == wrong_description("the amounts of memory are too large to count, or need too fine a unit")
+  refusal =
+    wrong_description("the amounts of memory are too large to count, or need too fine a unit")
+  expect run_changed("20 MB", each("1000000000000000000 MB", "{1 << 59} MB")) == refusal
+
+  // One of these pictures can be counted, but three of them can't.
+  huge = scene("huge", ["size {1 << 59} MB 100%"])
+  expect run("-", Sketch { burst: 4, target: 3, scenes: [huge], cards: [steady] }.text()) == refusal
 }
 
 test "a size's percent sign may follow a space, but the size still needs a unit" {

@@ -221,6 +221,39 @@ test "--card says that the ranges cover a card that isn't shown" {
     """
 }
 
+test "the ranges and then the caution both cover a card that isn't shown" {
+  camera = Sketch {
+    ..measured(burst: 5, target: 4, shots: ["7500000 B", "12000000 B"]),
+    memory_step: "4 MB",
+    cards: [
+      pausing_card("slow", "55 MB/s", "2/5 s", "1/5 s", starts: "paused"),
+      steady_card("fast", "160 MB/s"),
+    ],
+  }
+
+  expect report_for(camera, "--card fast") == """
+    Bursts of 5 frames at 10 fps, with a buffer of 30 MB
+    Rounded up to a grain of 2 MB
+
+    Scene field, card fast
+    Frame  First delayed  None delayed yet
+      1-5             0%              100%
+     none           100%
+
+    Scene  Card  Count  At most  Reaches 4
+    field  fast      5        5       100%
+
+    The lines below cover every card, including those not shown
+    Advertised count at 75% confidence: 2 frames
+    Extra memory to advertise 4 frames: 12 MB, for a buffer of 42 MB
+    Without the grain, the count would be from 2 to 3
+    Without the grain, the extra memory would be from 8 to 12 MB
+
+    Caution: card slow has a spell that averages fewer than 10 ticks
+    Bursts may be shorter than shown, so raise ticks-per-frame to 5 or more
+    """
+}
+
 type Speed = u8 where it <= 20
 type Speeds = List<Speed> where 1 <= it.size <= 4
 

@@ -3,7 +3,7 @@
 import server/scenarios
 import ./command { report_for, run }
 import ./fraction { ratio, whole }
-import ./sketch { Sketch, detailed, four_cards, pausing_card, plain, scene, steady_card }
+import ./sketch { Sketch, detailed, four_cards, pausing_card, plain, scene, steady, steady_card }
 
 with scenarios
 
@@ -35,6 +35,63 @@ test "a buffer that can't hold one picture advertises nothing" {
   expect answer_lines(report) == """
     Advertised count at 90% confidence: 0 frames
     Extra memory to advertise 4 frames: 48 MB, for a buffer of 57.5 MB
+    """
+}
+
+test "a number whose decimal places would never end is written as a fraction" {
+  camera = Sketch {
+    buffer: "100/3 MB",
+    frame_rate: "30000/1001 fps",
+    burst: 3,
+    confidence: "1",
+    target: 2,
+    memory_step: "1/3 MB",
+    scenes: [scene("plain", ["size 20 MB 1"])],
+    cards: [pausing_card("rare", "900 MB/s", "1000 s", "1 s")],
+  }
+
+  expect report_for(camera) == """
+    Bursts of 3 frames at 30000/1001 fps, with a buffer of 100/3 MB
+
+    Scene plain, card rare
+    Frame  First delayed  None delayed yet
+        1             0%              100%
+        2        0.1000%          99.9000%  ##############################
+        3        0.0034%          99.8967%  #
+     none       99.8967%
+
+    Scene  Card  Count  Reaches 2
+    plain  rare      1   99.9000%
+
+    Advertised count at 100% confidence: 1 frame
+    Extra memory to advertise 2 frames: 20/3 MB, for a buffer of 40 MB
+    """
+}
+
+test "frames whose chances are too small to show share rows, which part at the count" {
+  camera = Sketch {
+    buffer: "10 MB",
+    burst: 11,
+    confidence: "999999/1000000",
+    target: 3,
+    scenes: [scene("rare", ["size 10 MB 1999999/2000000", "size 20 MB 1/2000000"])],
+    cards: [steady],
+  }
+
+  expect report_for(camera) == """
+    Bursts of 11 frames at 10 fps, with a buffer of 10 MB
+
+    Scene rare, card steady
+    Frame  First delayed  None delayed yet
+      1-2       <0.0001%         >99.9999%  ######
+     3-11        0.0005%          99.9994%  ##############################
+     none       99.9994%
+
+    Scene  Card    Count  Reaches 3
+    rare   steady      2   99.9998%
+
+    Advertised count at 99.9999% confidence: 2 frames
+    Extra memory to advertise 3 frames: 10 MB, for a buffer of 20 MB
     """
 }
 

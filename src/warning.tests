@@ -123,7 +123,8 @@ test "a mistake in reading, or an unknown card, is refused with no warning" {
 }
 
 test "a refusal that takes a calculation comes after the warning" {
-  camera = Sketch { ..street(), cards: [pausing_card("brief", "100 MB/s", "1 s", "1 ms")] }
+  pauses_for = each("1 ms", "99 ms")  // A tick is 100 ms.
+  camera = Sketch { ..street(), cards: [pausing_card("brief", "100 MB/s", "1 s", pauses_for)] }
   expect run("-", camera.text()) == CommandResult {
     exit_code: 1,
     stderr: warning_about("street")
