@@ -6,7 +6,8 @@ import io
 import system
 import ./answers
 import ./description { Mistake }
-import ./report { UnknownCard }
+import ./reading { UnknownCard }
+import ./report
 import ./warning
 
 // Prints the exact odds of how long a camera's burst lasts before its buffer fills, the count to
@@ -39,11 +40,10 @@ fn make_report(input: [u8], options: Options) -> Text {
   claim before warn_about(_) { warn_about never called and answers.work_out never called }
 
   // A description that can't be read, or lacks the card, gets no warning.
-  claim before warn_about(_) { report.read_description returned _ }
+  claim before warn_about(_) { reading.read_input returned _ }
 
-  text = input.utf8() else fail Mistake { line: none, message: "the description isn't UTF-8" }
   only_card = options.card?.text()
-  given = report.read_description(text.trim_prefix("\u{feff}"), only_card)
+  given = reading.read_input(input, only_card)
   if warning.scene_needing_grain(given) is some(scene) { warn_about(scene) }
   report.write(given, if options.exact.is_empty() { :percentages } else { :fractions }, only_card)
 }

@@ -9,27 +9,6 @@ import ./distribution { Style }
 import ./fraction { Fraction, whole }
 import ./numbers
 
-pub data UnknownCard { name: Text }
-
-// Reads a description, which has to have `only_card`.
-pub fn read_description(text: Str, only_card: Str?) -> Description {
-  claim if succeeds and only_card is some(name) { result.cards.any(card => card.name == name) }
-
-  // A card that's there is never refused as unknown.
-  claim if fails UnknownCard(_) {
-    description.parse(text) returns described
-      and only_card is some(name)
-      and every card in described.cards { card.name != name }
-  }
-
-  given = description.parse(text)
-  if only_card is some(name) and not given.cards.any(card => card.name == name) {
-    fail UnknownCard { name }
-  }
-
-  given
-}
-
 // With `only_card`, the other cards' tables and summary rows are left out. The lines after the
 // summary are still about every card, since a count has to hold for them all.
 pub fn write(given: Description, style: Style, only_card: Str? = none) -> Text {
