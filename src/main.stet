@@ -8,7 +8,7 @@ import ./answers
 import ./description { Mistake }
 import ./reading { UnknownCard }
 import ./report
-import ./warning
+import ./warning { warn_about }
 
 // Prints the exact odds of how long a camera's burst lasts before its buffer fills, the count to
 // advertise, and the extra memory that a target count needs.
@@ -44,15 +44,8 @@ fn make_report(input: [u8], options: Options) -> Text {
 
   only_card = options.card?.text()
   given = reading.read_input(input, only_card)
-  if warning.scene_needing_grain(given) is some(scene) { warn_about(scene) }
+  warning.warn_if_needed(given)
   report.write(given, if options.exact.is_empty() { :percentages } else { :fractions }, only_card)
-}
-
-fn warn_about(scene: Str) {
-  io.print_error(
-    "stutter: scene \"{scene}\" has fine sizes and no grain, so this may take minutes and "
-      + "gigabytes; try a line such as \"grain 1 MB\""
-  )
 }
 
 fn refuse(code: u8, message: Str) -> u8 {

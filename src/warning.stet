@@ -1,8 +1,20 @@
-// Finds a scene whose sizes can fill the buffer to so many levels that a run may be huge.
+// Warns about a scene whose sizes can fill the buffer to so many levels that a run may be huge.
+import io
 import ./description { Description, Scene }
 import ./fraction { Fraction, whole }
 
 const many_levels = 10_000
+
+pub fn warn_if_needed(given: Description) {
+  if scene_needing_grain(given) is some(scene) { warn_about(scene) }
+}
+
+pub fn warn_about(scene: Str) {
+  io.print_error(
+    "stutter: scene \"{scene}\" has fine sizes and no grain, so this may take minutes and "
+      + "gigabytes; try a line such as \"grain 1 MB\""
+  )
+}
 
 // Returns the name of the first fine scene, unless there's a grain.
 pub fn scene_needing_grain(given: Description) -> Text? {
