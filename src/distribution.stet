@@ -42,12 +42,16 @@ pub fn Style.lasting_text(self, chance: Fraction) -> Text {
   if self == :fractions { chance.exact_text() } else { numbers.percent(chance, rounds_up: false) }
 }
 
+// Fractions are too long to read if they're lined up on the right.
+pub fn Style.align(self) -> unicode.Align {
+  if self == :fractions { :left } else { :right }
+}
+
 // The frames from `first` to `last`, counting from 1.
 data Row { first: Int, last: Int, stall: Fraction, lasting: Fraction }
 
 pub fn draw(outlook: Outlook, style: Style) -> Text {
-  // Fractions are too long to read if they're lined up on the right.
-  align: unicode.Align = if style == :fractions { :left } else { :right }
+  align = style.align()
   unicode.format_table(make_cells(make_rows(outlook, style), style), [:right, align, align])
 }
 

@@ -6,6 +6,7 @@ import io
 import system
 import ./answers
 import ./description { Mistake }
+import ./distribution { Style }
 import ./reading { UnknownCard }
 import ./report
 import ./warning { warn_about }
@@ -45,7 +46,8 @@ fn make_report(input: [u8], options: Options) -> Text {
   only_card = options.card?.text()
   given = reading.read_input(input, only_card)
   warning.warn_if_needed(given)
-  report.write(given, if options.exact.is_empty() { :percentages } else { :fractions }, only_card)
+  style: Style = if options.exact.is_empty() { :percentages } else { :fractions }
+  report.write(given, answers.work_out(given), style, only_card)
 }
 
 fn refuse(code: u8, message: Str) -> u8 {

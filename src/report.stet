@@ -1,7 +1,7 @@
 // Writes up the answers for a description.
 import unicode
 import ./advertised { Outlook, Rating }
-import ./answers { Findings }
+import ./answers { Answers, Findings }
 import ./camera { Count }
 import ./caution { Caution, enough_ticks }
 import ./description { Description }
@@ -9,72 +9,93 @@ import ./distribution { Style }
 import ./fraction { Fraction, whole }
 import ./numbers
 
+// What was worked out for one scene on one card.
+data Pair { scene: Str, card: Str, outlook: read Outlook, at_most: Int? }
+
+// A value in the summary, with its column's heading and alignment.
+data Cell { heading: Text, align: unicode.Align, text: Text }
+
 // With `only_card`, the other cards' tables and summary rows are left out. The lines after the
 // summary are still about every card, since a count has to hold for them all.
-pub fn write(given: Description, style: Style, only_card: Str? = none) -> Text {
-  found = answers.work_out(given)
+pub fn write(given: Description, answers: Answers, style: Style, only_card: Str?) -> Text {
+  require given.cards.any(card => is_shown(card.name, only_card))
 
-  var report = "Bursts of {frames(given.burst)} at {numbers.decimal(given.frame_rate)} fps, "
-  report.add("with a buffer of {megabytes(given.buffer)}\n")
-  if given.grain is some(grain) { report.add("Rounded up to a grain of {megabytes(grain)}\n") }
-  var summary: List<List<Text>> = [["Scene", "Card", "Count", "Reaches {given.target}"]]
-  var aligns: List<unicode.Align> = [
-    :left,
-    :left,
-    :right,
-    if style == :fractions { :left } else { :right },
-  ]
-  if found.rounded_down is not none {
-    summary[0].insert(3, "At most")
-    aligns.insert(3, :right)
+  pairs = all_pairs(given, answers).filter(pair => is_shown(pair.card, only_card))
+  var report = opening_lines(given)
+  for pair in pairs {
+    report.add("\nScene {pair.scene}, card {pair.card}\n{distribution.draw(pair.outlook, style)}")
   }
 
-  for scene_index, scene in given.scenes {
-    for card_index, card in given.cards {
-      if only_card is some(name) and card.name != name { continue }
-
-      outlook = found.shown.rating.outlooks[scene_index][card_index]
-      at_most = found.rounded_down?.rating.outlooks[scene_index][card_index].count
-      report.add("\nScene {scene.name}, card {card.name}\n{distribution.draw(outlook, style)}")
-      summary.push(summary_line(scene.name, card.name, outlook, at_most, given.target, style))
-    }
-  }
-
-  report.add("\n{unicode.format_table(summary, aligns)}\n")
-  if only_card is not none and given.cards.size > 1 {
+  report.add("\n{summary(pairs, given.target, style)}\n")
+  if given.cards.any(card => not is_shown(card.name, only_card)) {
     report.add("The lines below cover every card, including those not shown\n")
   }
 
-  report.add(count_line(given, found.shown.rating))
-  report.add(memory_line(given, found.shown))
-  if found.rounded_down is some(down) { report.add(range_lines(found.shown, down)) }
-  if found.caution is some(coarse) { report.add("\n{caution_lines(coarse).join("")}") }
+  report.add(count_line(given, answers.shown.rating))
+  report.add(memory_line(given, answers.shown))
+  if answers.rounded_down is some(down) { report.add(range_lines(answers.shown, down)) }
+  if answers.caution is some(caution) { report.add("\n{caution_lines(caution).join("")}") }
   report
 }
 
-fn summary_line(
-  scene: Str,
-  card: Str,
-  outlook: Outlook,
-  at_most: Int?,
-  target: Count,
-  style: Style,
-) -> List<Text> {
-  claim if at_most is some(count) {
-    result.size == 5 and result[3] == signed_decimal(count)
+fn is_shown(card: Str, only_card: Str?) -> Bool { only_card is none or only_card == card }
+
+fn all_pairs(given: Description, answers: Answers) -> List<Pair> {
+  var pairs = List<Pair>()
+  for scene_index, scene in given.scenes {
+    for card_index, card in given.cards {
+      pairs.push(Pair {
+        scene: scene.name,
+        card: card.name,
+        outlook: answers.shown.rating.outlooks[scene_index][card_index],
+        at_most: answers.rounded_down?.rating.outlooks[scene_index][card_index].count,
+      })
+    }
+  }
+
+  pairs
+}
+
+fn opening_lines(given: Description) -> Text {
+  var lines = "Bursts of {frames(given.burst)} at {numbers.decimal(given.frame_rate)} fps, "
+  lines.add("with a buffer of {megabytes(given.buffer)}\n")
+  if given.grain is some(grain) { lines.add("Rounded up to a grain of {megabytes(grain)}\n") }
+  lines
+}
+
+fn summary(pairs: [Pair], target: Count, style: Style) -> Text {
+  rows = pairs.map(pair => summary_row(pair, target, style))
+  columns = rows[0]  // Every row has the same ones.
+  var lines: List<List<Text>> = [columns.map(cell => cell.heading)]
+  for row in rows { lines.push(row.map(cell => cell.text)) }
+  unicode.format_table(lines, columns.map(cell => cell.align))
+}
+
+fn summary_row(pair: Pair, target: Count, style: Style) -> List<Cell> {
+  claim if pair.at_most is some(count) {
+    result.size == 5 and result[3].text == signed_decimal(count)
   } else {
     result.size == 4
   }
 
-  claim result[2] == signed_decimal(outlook.count)
-  claim if outlook.chance_of_reaching(target) returns chance {
-    style.shows_lasting(result[result.size - 1], chance)
+  claim result[2].text == signed_decimal(pair.outlook.count)
+  claim if pair.outlook.chance_of_reaching(target) returns chance {
+    style.shows_lasting(result[result.size - 1].text, chance)
   }
 
-  var line: List<Text> = [scene, card, "{outlook.count}"]
-  if at_most is some(count) { line.push("{count}") }
-  line.push(style.lasting_text(outlook.chance_of_reaching(target)))
-  line
+  var row: List<Cell> = [
+    Cell { heading: "Scene", align: :left, text: pair.scene },
+    Cell { heading: "Card", align: :left, text: pair.card },
+    Cell { heading: "Count", align: :right, text: "{pair.outlook.count}" },
+  ]
+
+  if pair.at_most is some(count) {
+    row.push(Cell { heading: "At most", align: :right, text: "{count}" })
+  }
+
+  reaches = style.lasting_text(pair.outlook.chance_of_reaching(target))
+  row.push(Cell { heading: "Reaches {target}", align: style.align(), text: reaches })
+  row
 }
 
 fn count_line(given: Description, rating: Rating) -> Text {
