@@ -66,11 +66,16 @@ table Key         | word: Str         | place: Place | example: Str {
   starts          | "starts"          | :card        | "paused"
 }
 
+fn Key.may_repeat(self) -> Bool { self is :picture_size | :shot }
+
 // One line, such as "buffer 512 MB".
 data Entry { line: Int, key: Key, value: Text }
 
 // The lines about the camera itself, or those under the heading of a scene or a card.
 data Section { place: Place, name: Text, line: Int, entries: List<Entry> = [] }
+
+// A heading begins a section, which has no entries yet.
+type Line = blank | heading(Section) | entry(Entry)
 
 pub fn parse(text: Str) -> Description {
   claim if succeeds {
@@ -108,35 +113,37 @@ pub fn parse(text: Str) -> Description {
 fn split_sections(text: Str) -> List<Section> {
   var sections: List<Section> = [Section { place: :camera, name: "", line: 0 }]
   for index, content in text.lines() {
-    line = index + 1
-    if content.trim().chars.any(is_line_ending) {
-      fail Mistake { line, message: "a line has to end with LF or CR LF" }
-    }
-
-    words = content.cut('#').0.words().list()
-    word = words.first() else continue
-    value = words[1..].join(" ")
-    if Place.from_name(word) is some(place) and place != :camera {
-      sections.push(new_section(place, value, line, sections))
-      continue
-    }
-
-    key = Key.all.first_where(key => key.word == word) else fail unknown_word(word, line)
-    entry = Entry { line, key, value }
-    edit section = sections[if key.place == :camera { 0 } else { sections.size - 1 }]
-    if section.place != key.place { fail entry.mistake("belongs under a {key.place.name}") }
-    if key.place == :scene {
-      if section.entries.first() is some(first) and first.key != key {
-        fail entry.mistake("can't share a scene with the {first.key.word} on line {first.line}")
+    match take read_line(content, index + 1) {
+      :blank => {}
+      :heading(section) => {
+        section.check_name_is_new(sections)
+        sections.push(section)
       }
-    } else if section.find(key) is some(first) {
-      fail entry.mistake("was already given, on line {first.line}")
+      :entry(entry) => {
+        position = if entry.key.place == :camera { 0 } else { sections.size - 1 }
+        sections[position].add(entry)
+      }
     }
-
-    section.entries.push(entry)
   }
 
   sections
+}
+
+// Reads one line by itself, with no regard to the others.
+fn read_line(content: Str, line: Int) -> Line {
+  if content.trim().chars.any(is_line_ending) {
+    fail Mistake { line, message: "a line has to end with LF or CR LF" }
+  }
+
+  words = content.cut('#').0.words().list()
+  word = words.first() else return :blank
+  value = words[1..].join(" ")
+  if Place.from_name(word) is some(place) and place != :camera {
+    return :heading(new_section(place, value, line))
+  }
+
+  key = Key.all.first_where(key => key.word == word) else fail unknown_word(word, line)
+  :entry(Entry { line, key, value })
 }
 
 // An editor may begin a new line at any of these. What follows one would be lost in a comment or a
@@ -145,22 +152,48 @@ fn is_line_ending(c: Char) -> Bool {
   c is '\r' | '\u{b}' | '\u{c}' | '\u{85}' | '\u{2028}' | '\u{2029}'
 }
 
-fn new_section(place: Place, name: Str, line: Int, earlier: [Section]) -> Section {
+fn new_section(place: Place, name: Str, line: Int) -> Section {
   if name.is_empty() or name.chars.any(c => c.is_unsafe_to_print()) {
     fail Mistake { line, message: "a {place.name} needs a printable name" }
   }
 
-  section = Section { place, name, line }
-  if earlier.first_where(other => other.place == place and other.name == name) is some(first) {
-    fail section.mistake("was already given, on line {first.line}")
-  }
-
-  section
+  Section { place, name, line }
 }
 
 fn unknown_word(word: Str, line: Int) -> Mistake {
   known = Key.all.map(key => key.word).join(", ")
   Mistake { line, message: "\"{word}\" isn't one of {known}, scene or card" }
+}
+
+// Two scenes or two cards can't share a name, but a scene may share one with a card.
+fn Section.check_name_is_new(self, earlier: [Section]) {
+  if earlier.first_where(other => other.place == @place and other.name == @name) is some(first) {
+    fail @mistake("was already given, on line {first.line}")
+  }
+}
+
+fn Section.add(edit self, take entry: Entry) {
+  @check_place(entry)
+  @check_one_kind(entry)
+  @check_not_repeated(entry)
+  @entries.push(entry)
+}
+
+fn Section.check_place(self, entry: Entry) {
+  if entry.key.place != @place { fail entry.mistake("belongs under a {entry.key.place.name}") }
+}
+
+// A scene has sizes or shots, and not both.
+fn Section.check_one_kind(self, entry: Entry) {
+  if @place == :scene and @entries.first() is some(first) and first.key != entry.key {
+    fail entry.mistake("can't share a scene with the {first.key.word} on line {first.line}")
+  }
+}
+
+fn Section.check_not_repeated(self, entry: Entry) {
+  if not entry.key.may_repeat() and @find(entry.key) is some(first) {
+    fail entry.mistake("was already given, on line {first.line}")
+  }
 }
 
 fn Section.find(self, key: Key) -> Entry? { @entries.first_where(entry => entry.key == key) }
