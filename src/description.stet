@@ -198,8 +198,12 @@ fn Section.check_not_repeated(self, entry: Entry) {
 
 fn Section.find(self, key: Key) -> Entry? { @entries.first_where(entry => entry.key == key) }
 
-fn Section.required(self, key: Key) -> Entry {
-  @find(key) else fail @mistake("needs a line such as \"{key.word} {key.example}\"")
+fn Section.has(self, key: Key) -> Bool { @find(key) is not none }
+
+fn Section.required(self, key: Key) -> Entry { @find(key) else fail @missing(key) }
+
+fn Section.missing(self, key: Key) -> Mistake {
+  @mistake("needs a line such as \"{key.word} {key.example}\"")
 }
 
 fn Section.mistake(self, problem: Str) -> Mistake {
@@ -211,25 +215,10 @@ fn Section.mistake(self, problem: Str) -> Mistake {
 }
 
 fn Section.scene(self) -> Scene {
-  if @find(:shot) is none { _ = @required(:picture_size) }
-  var sizes = List<PictureSize>(), total = whole(0)
-  for entry in @entries {
-    invariant total.equals(total_top(sizes), total_bottom(sizes))
+  if @entries.is_empty() { fail @missing(:picture_size) }
 
-    (megabytes, chance) = if entry.key == :shot {
-      (entry.megabytes(), ratio(1, u64(@entries.size)))
-    } else {
-      entry.size_and_chance()
-    }
-
-    if chance.is_zero() { continue }
-
-    sum = total.add(chance)
-    proof fraction.sum_equals(sum, total, chance, total_top(sizes), total_bottom(sizes))
-    total = sum
-    sizes.push(PictureSize { megabytes, chance })
-  }
-
+  sizes = if @has(:shot) { equally_likely(@entries) } else { possible_sizes(@entries) }
+  total = total_chance(sizes)
   if total.compare(whole(1)) != 0 {
     fail @mistake("has chances that total {total.exact_text()}, and not 1")
   }
@@ -237,19 +226,55 @@ fn Section.scene(self) -> Scene {
   Scene { name: @name, line: @line, sizes }
 }
 
-fn Section.card(self) -> Card {
-  speed = @required(:speed).measure(unit => megabytes_in(try unit.strip_suffix("/s")))
-  if @entries.size == 1 {
-    return Card { name: @name, line: @line, speed, pausing: none }
+fn equally_likely(shots: [Entry]) -> List<PictureSize> {
+  shots.map(shot => PictureSize { megabytes: shot.megabytes(), chance: ratio(1, u64(shots.size)) })
+}
+
+// A size with a chance of 0% is read, and then left out.
+fn possible_sizes(entries: [Entry]) -> List<PictureSize> {
+  var sizes = List<PictureSize>()
+  for entry in entries {
+    (megabytes, chance) = entry.size_and_chance()
+    if not chance.is_zero() { sizes.push(PictureSize { megabytes, chance }) }
   }
 
-  pausing = Pausing {
+  sizes
+}
+
+fn total_chance(sizes: [PictureSize]) -> Fraction {
+  claim result.equals(total_top(sizes), total_bottom(sizes))
+
+  var total = whole(0)
+  for at, size in sizes {
+    invariant total.equals(total_top(sizes[..at]), total_bottom(sizes[..at]))
+
+    sum = total.add(size.chance)
+    proof fraction.sum_equals(
+      sum,
+      total,
+      size.chance,
+      total_top(sizes[..at]),
+      total_bottom(sizes[..at]),
+    )
+    total = sum
+  }
+
+  total
+}
+
+fn Section.card(self) -> Card {
+  Card { name: @name, line: @line, speed: @required(:speed).speed(), pausing: @pausing() }
+}
+
+// A card with none of the lines about pausing never pauses. One with any of them needs both spells.
+fn Section.pausing(self) -> Pausing? {
+  if not (@has(:writes_for) or @has(:pauses_for) or @has(:starts)) { return none }
+
+  Pausing {
     writes_for: @required(:writes_for).seconds(),
     pauses_for: @required(:pauses_for).seconds(),
     start: if @find(:starts) is some(entry) { entry.start() } else { :either },
   }
-
-  Card { name: @name, line: @line, speed, pausing }
 }
 
 fn Entry.mistake(self, problem: Str) -> Mistake {
@@ -297,6 +322,8 @@ table share_in(unit: Str) -> Fraction? {
 fn Entry.megabytes(self) -> Positive { @positive(megabytes_in) }
 
 fn Entry.seconds(self) -> Positive { @positive(seconds_in) }
+
+fn Entry.speed(self) -> Fraction { @measure(unit => megabytes_in(try unit.strip_suffix("/s"))) }
 
 fn Entry.frame_rate(self) -> Positive {
   @positive(unit => if unit == "fps" { whole(1) } else { none })
