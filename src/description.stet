@@ -288,15 +288,16 @@ fn Entry.misspelled(self) -> Mistake {
 const number_characters = ascii_set("0123456789./")
 const frame_words: List<Text> = ["frames", "frame", ""]
 
-// Reads a number and its unit. `worth` gives the size of each unit that's allowed.
-fn Entry.measure(self, worth: fn(Str) -> Fraction?) -> Fraction {
-  unit_start = @value.skip(0, number_characters)
-  number = fraction.parse(@value[..unit_start]) else fail @misspelled()
-  number.mul(worth(@value[unit_start..].trim()) else fail @misspelled())
+// Reads a number and its unit from `text`, which is all or part of the entry's value. `worth` gives
+// the size of each unit that's allowed.
+fn Entry.measure(self, text: Str, worth: fn(Str) -> Fraction?) -> Fraction {
+  unit_start = text.skip(0, number_characters)
+  number = fraction.parse(text[..unit_start]) else fail @misspelled()
+  number.mul(worth(text[unit_start..].trim()) else fail @misspelled())
 }
 
-fn Entry.positive(self, worth: fn(Str) -> Fraction?) -> Positive {
-  Positive.of(@measure(worth)) else fail @mistake("has to be more than 0")
+fn Entry.positive(self, text: Str, worth: fn(Str) -> Fraction?) -> Positive {
+  Positive.of(@measure(text, worth)) else fail @mistake("has to be more than 0")
 }
 
 table megabytes_in(unit: Str) -> Fraction? {
@@ -319,38 +320,48 @@ table share_in(unit: Str) -> Fraction? {
   else => none
 }
 
-fn Entry.megabytes(self) -> Positive { @positive(megabytes_in) }
+fn Entry.megabytes(self) -> Positive { @positive(@value, megabytes_in) }
 
-fn Entry.seconds(self) -> Positive { @positive(seconds_in) }
+fn Entry.seconds(self) -> Positive { @positive(@value, seconds_in) }
 
-fn Entry.speed(self) -> Fraction { @measure(unit => megabytes_in(try unit.strip_suffix("/s"))) }
+fn Entry.speed(self) -> Fraction {
+  @measure(@value, unit => megabytes_in(try unit.strip_suffix("/s")))
+}
 
 fn Entry.frame_rate(self) -> Positive {
-  @positive(unit => if unit == "fps" { whole(1) } else { none })
+  @positive(@value, unit => if unit == "fps" { whole(1) } else { none })
 }
 
 fn Entry.count(self, units: [Text]) -> Count {
-  number = @positive(unit => if units.has(unit) { whole(1) } else { none }).reduced()
+  number = @positive(@value, unit => if units.has(unit) { whole(1) } else { none }).reduced()
   if number.denominator.to_u64() != 1 { fail @mistake("has to be a whole number") }
   camera.small_number(number.numerator) else fail @mistake("is too large to count")
 }
 
-fn Entry.chance(self) -> Fraction {
+fn Entry.chance(self, text: Str) -> Fraction {
   claim if succeeds { result.top() <= result.bottom() }
 
-  chance = @measure(share_in)
+  chance = @measure(text, share_in)
   if chance.compare(whole(1)) > 0 { fail @mistake("has a chance of more than 100%") }
   chance
 }
 
 fn Entry.size_and_chance(self) -> (Positive, Fraction) {
-  value = @value.replace(" %", "%")  // This makes the chance one word.
-  (amount, some(odds)) = value.cut_last(' ') else fail @misspelled()
-  (Entry { ..self, value: amount }.megabytes(), Entry { ..self, value: odds }.chance())
+  space = space_before_chance(@value) else fail @misspelled()
+  (@positive(@value[..space], megabytes_in), @chance(@value[space + 1..]))
+}
+
+// A size ends at the last space, not counting one that comes before a percent sign.
+fn space_before_chance(value: Str) -> Int? {
+  for at in reverse 0..value.size {
+    if value[at] == ' ' and value.get(at + 1) != '%' { return at }
+  }
+
+  none
 }
 
 fn Entry.confidence(self) -> Confidence {
-  Confidence.of(@chance()) else fail @mistake("has to be more than 0")
+  Confidence.of(@chance(@value)) else fail @mistake("has to be more than 0")
 }
 
 fn Entry.start(self) -> Start {
