@@ -1,3 +1,6 @@
+import ./sketch { Sketch, plain, steady }
+
+// This has no optional line, and is written loosely, as a person might.
 const sample = """
   buffer 0.5 GB  # A comment.
   frame-rate 29.97 fps
@@ -15,143 +18,6 @@ const sample = """
     pauses-for 250 ms
   target 40
   """
-
-test "every part of a description is read, in megabytes and seconds" {
-  found = parse(sample.replace("\n", each("\n", "\r\n", "\r\r\n", "\n\u{c}")))
-  expect found.buffer == whole(500) and found.frame_rate == ratio(2997, 100)
-  expect (found.ticks_per_frame, found.burst, found.target) == (2, 60, 40)
-  expect found.confidence == ratio(199, 200) and found.memory_step == whole(1)
-  expect found.grain is none
-
-  sizes: List<PictureSize> = [
-    PictureSize { megabytes: whole(18), chance: ratio(1, 4) },
-    PictureSize { megabytes: ratio(1, 2), chance: ratio(3, 4) },
-  ]
-  expect found.scenes == [Scene { name: "plain sky", line: 7, sizes }]
-
-  pausing = Pausing { writes_for: whole(2), pauses_for: ratio(1, 4), start: :either }
-  expect found.cards == [Card { name: "slow", line: 11, speed: whole(90), pausing }]
-}
-
-test "the optional lines are read" {
-  found =
-    parse("{sample}\nstarts paused\nmemory-step 64 MB\ncard steady\nspeed 0 GB/s\ngrain 2500 kB")
-  expect found.memory_step == whole(64) and found.grain == ratio(5, 2)
-  expect found.cards[0].pausing?.start == :paused
-  expect found.cards[1] == Card { name: "steady", line: 18, speed: whole(0), pausing: none }
-}
-
-test "a million bytes are a megabyte" {
-  in_bytes = sample.replace("0.5 GB", "500000000 B").replace("18MB", "18000000B")
-  expect parse("{in_bytes.replace("90 MB/s", "90000000 B/s")}\nmemory-step 1000 B")
-    == parse("{sample}\nmemory-step 1 kB")
-}
-
-// Returns the complaint about the sample, once `right` has been changed to `wrong`.
-fn complaint(right: Str, wrong: Str) -> Text {
-  _ = parse(sample.replace(right, wrong)) catch e { return "{e.line else 0}: {e.message}" }
-  "none"
-}
-
-test "a bad value is refused" {
-  expect complaint("0.5 GB", each("500", "500 Mb", "-1 MB", "1,000 MB", "MB", "", "1 GB 1 GB"))
-    == `1: buffer should be written as in "buffer 512 MB"`
-  expect complaint("0.5 GB", "0 GB") == "1: buffer has to be more than 0"
-  expect complaint("29.97", "0") == "2: frame-rate has to be more than 0"
-  expect complaint("frame 2", "frame 0") == "3: ticks-per-frame has to be more than 0"
-  expect complaint("60", "60.5") == "4: burst has to be a whole number"
-  expect complaint("60", "99999999999999999999") == "4: burst is too large to count"
-  expect complaint("99.5%", each("99.5", "100.1%"))
-    == "5: confidence has a chance of more than 100%"
-  expect complaint("99.5%", "0%") == "5: confidence has to be more than 0"
-  expect complaint(" 1/4", "") == `8: size should be written as in "size 24 MB 60%"`
-  expect complaint("75%", "70%") == `7: scene "plain sky" has chances that total 19/20, and not 1`
-  expect complaint("MB/s", "MB") == `12: speed should be written as in "speed 160 MB/s"`
-  expect complaint("250 ms", "0 ms") == "14: pauses-for has to be more than 0"
-  expect complaint("ms", "ms\nstarts now") == "15: starts has to be writing, paused or either"
-  expect complaint("40", "61") == "15: target can't be more than the burst, of 60"
-}
-
-test "a line that's missing, repeated or out of place is refused" {
-  expect complaint("buffer", "#") == `0: the camera needs a line such as "buffer 512 MB"`
-  expect complaint("size", "#") == `7: scene "plain sky" needs a line such as "size 24 MB 60%"`
-  expect complaint("speed", "#") == `11: card "slow" needs a line such as "speed 160 MB/s"`
-  expect complaint("pauses", "#") == `11: card "slow" needs a line such as "pauses-for 250 ms"`
-  expect complaint("writes", "#") == `11: card "slow" needs a line such as "writes-for 2 s"`
-  expect complaint("target", "burst") == "15: burst was already given, on line 4"
-  expect complaint("target 40", "card slow") == `15: card "slow" was already given, on line 11`
-  expect complaint("scene", "#") == "8: size belongs under a scene"
-  expect complaint("card", "#") == "12: speed belongs under a card"
-  expect complaint("slow", each("", "\u{1b}[2J")) == "11: a card needs a printable name"
-  expect complaint("burst", "brust").starts_with(`4: "brust" isn't one of buffer, frame-rate, `)
-}
-
-test "a camera needs a scene and a card" {
-  (top, _) = sample.cut_text("scene")
-  expect parse("{top}target 1\ncard a\nspeed 1 MB/s") fails Mistake {
-    message: `the camera needs a scene, as in "scene plain"`,
-    ..,
-  }
-
-  expect parse("{top}target 1\nscene a\nsize 1 MB 1") fails Mistake {
-    message: `the camera needs a card, as in "card fast"`,
-    ..,
-  }
-}
-
-fn refused_line(lines: [Text]) -> Int? {
-  _ = parse(lines.join("\n")) catch mistake { return mistake.line }
-  none
-}
-
-test "a slip in any one line is refused, and that line is named" {
-  text = "{sample}\nstarts paused\nmemory-step 64 MB\ngrain 1 MB"
-  var lines: List<Text> = text.lines().map(line => "{line.cut('#').0.trim()}")
-  index = each(0..lines.size)
-  (word, some(value)) = lines[index].cut(' ') else return
-  if word == "scene" or word == "card" { return }  // Any words make a name.
-
-  lines[index] = each(
-    "{word}",
-    "{word}s {value}",
-    "{word}: {value}",
-    "{word} -{value}",
-    "{word} ~{value}",
-    "{word} 1,{value}",
-    "{word} 1 {value}",
-    "{word} {value}s",
-    "{word} {value} 1",
-  )
-
-  expect refused_line(lines) == index + 1
-}
-
-test "chances that miss 100% by a hair are refused" {
-  wrong = each("74.999999999999999999999999%", "75.000000000000000000000001%")
-  expect complaint("75%", wrong).starts_with(`7: scene "plain sky" has chances that total `)
-}
-
-test "a count may be 2^60, and no more" {
-  expect parse(sample.replace("60", "{1 << 60}")).burst == 1 << 60
-  expect complaint("60", "{(1 << 60) + 1}") == "4: burst is too large to count"
-}
-
-test "a card that follows a comment and a lone CR isn't left out" {
-  expect complaint("target 40", "target 40  # A comment.\rcard slower\rspeed 1 MB/s")
-    == "15: a line has to end with LF or CR LF"
-}
-
-// These are all the other characters that Unicode says end a line.
-const other_endings: List<Text> = ["\r", "\u{b}", "\u{c}", "\u{85}", "\u{2028}", "\u{2029}"]
-
-test "two lines with any other ending between them are refused, and never read as one" {
-  text = "{sample}\nstarts paused\nmemory-step 64 MB".replace("\n\n", "\n")
-  var lines: List<Text> = text.lines().map(line => line)
-  index = each(0..lines.size - 1)
-  below = lines.remove(index + 1)
-  lines[index].add("{each("", " # A comment.")}{each(other_endings)}{below}")
-  expect refused_line(lines) == index + 1
-}
 
 // This has every kind of line, with no blank ones. Each card has all of a card's lines.
 const complete = """
@@ -186,6 +52,145 @@ fn complete_lines() -> List<Text> { complete.lines().map(line => line) }
 
 fn first_word(line: Str) -> Str { line.cut(' ').0 }
 
+// Returns "accepted", or the mistake after its line's number, which is 0 if it has none.
+fn outcome(lines: [Text]) -> Text {
+  _ = parse(lines.join("\n")) catch mistake { return "{mistake.line else 0}: {mistake.message}" }
+  "accepted"
+}
+
+// Returns the outcome for the sample, once `right` has been changed to `wrong`.
+fn outcome_with(right: Str, wrong: Str) -> Text { outcome([sample.replace(right, wrong)]) }
+
+// A camera whose only scene has these lines, from line 8 on.
+fn with_scene(lines: [Text]) -> Text {
+  Sketch { scenes: [sketch.scene("plain", lines)], cards: [steady] }.text()
+}
+
+// A camera whose only card has these lines, under its heading on line 9.
+fn with_card(lines: [Text]) -> Text {
+  Sketch { scenes: [plain], cards: ["card budget\n{lines.join("\n")}"] }.text()
+}
+
+test "every part of a description is read, in megabytes and seconds" {
+  found = parse(sample.replace("\n", each("\n", "\r\n", "\r\r\n", "\n\u{c}")))
+  expect found.buffer == whole(500) and found.frame_rate == ratio(2997, 100)
+  expect (found.ticks_per_frame, found.burst, found.target) == (2, 60, 40)
+  expect found.confidence == ratio(199, 200) and found.memory_step == whole(1)
+  expect found.grain is none
+
+  sizes: List<PictureSize> = [
+    PictureSize { megabytes: whole(18), chance: ratio(1, 4) },
+    PictureSize { megabytes: ratio(1, 2), chance: ratio(3, 4) },
+  ]
+  expect found.scenes == [Scene { name: "plain sky", line: 7, sizes }]
+
+  pausing = Pausing { writes_for: whole(2), pauses_for: ratio(1, 4), start: :either }
+  expect found.cards == [Card { name: "slow", line: 11, speed: whole(90), pausing }]
+}
+
+test "the optional lines are read" {
+  found =
+    parse("{sample}\nstarts paused\nmemory-step 64 MB\ncard steady\nspeed 0 GB/s\ngrain 2500 kB")
+  expect found.memory_step == whole(64) and found.grain == ratio(5, 2)
+  expect found.cards[0].pausing?.start == :paused
+  expect found.cards[1] == Card { name: "steady", line: 18, speed: whole(0), pausing: none }
+}
+
+test "a million bytes are a megabyte" {
+  in_bytes = sample.replace("0.5 GB", "500000000 B").replace("18MB", "18000000B")
+  expect parse("{in_bytes.replace("90 MB/s", "90000000 B/s")}\nmemory-step 1000 B")
+    == parse("{sample}\nmemory-step 1 kB")
+}
+
+test "a bad value is refused" {
+  expect outcome_with("0.5 GB", each("500", "500 Mb", "-1 MB", "1,000 MB", "MB", "", "1 GB 1 GB"))
+    == `1: buffer should be written as in "buffer 512 MB"`
+  expect outcome_with("0.5 GB", "0 GB") == "1: buffer has to be more than 0"
+  expect outcome_with("29.97", "0") == "2: frame-rate has to be more than 0"
+  expect outcome_with("frame 2", "frame 0") == "3: ticks-per-frame has to be more than 0"
+  expect outcome_with("60", "60.5") == "4: burst has to be a whole number"
+  expect outcome_with("60", "99999999999999999999") == "4: burst is too large to count"
+  expect outcome_with("99.5%", each("99.5", "100.1%"))
+    == "5: confidence has a chance of more than 100%"
+  expect outcome_with("99.5%", "0%") == "5: confidence has to be more than 0"
+  expect outcome_with(" 1/4", "") == `8: size should be written as in "size 24 MB 60%"`
+  expect outcome_with("75%", "70%")
+    == `7: scene "plain sky" has chances that total 19/20, and not 1`
+  expect outcome_with("MB/s", "MB") == `12: speed should be written as in "speed 160 MB/s"`
+  expect outcome_with("250 ms", "0 ms") == "14: pauses-for has to be more than 0"
+  expect outcome_with("ms", "ms\nstarts now") == "15: starts has to be writing, paused or either"
+  expect outcome_with("40", "61") == "15: target can't be more than the burst, of 60"
+}
+
+test "a line that's missing, repeated or out of place is refused" {
+  expect outcome_with("buffer", "#") == `0: the camera needs a line such as "buffer 512 MB"`
+  expect outcome_with("size", "#") == `7: scene "plain sky" needs a line such as "size 24 MB 60%"`
+  expect outcome_with("speed", "#") == `11: card "slow" needs a line such as "speed 160 MB/s"`
+  expect outcome_with("pauses", "#") == `11: card "slow" needs a line such as "pauses-for 250 ms"`
+  expect outcome_with("writes", "#") == `11: card "slow" needs a line such as "writes-for 2 s"`
+  expect outcome_with("target", "burst") == "15: burst was already given, on line 4"
+  expect outcome_with("target 40", "card slow") == `15: card "slow" was already given, on line 11`
+  expect outcome_with("scene", "#") == "8: size belongs under a scene"
+  expect outcome_with("card", "#") == "12: speed belongs under a card"
+  expect outcome_with("slow", each("", "\u{1b}[2J")) == "11: a card needs a printable name"
+  expect outcome_with("burst", "brust").starts_with(`4: "brust" isn't one of buffer, frame-rate, `)
+}
+
+test "a camera needs a scene and a card" {
+  expect outcome([Sketch { scenes: [] }.text()])
+    == `0: the camera needs a scene, as in "scene plain"`
+  expect outcome([Sketch { cards: [] }.text()]) == `0: the camera needs a card, as in "card fast"`
+}
+
+test "a slip in any one line is refused, and that line is named" {
+  text = "{sample}\nstarts paused\nmemory-step 64 MB\ngrain 1 MB"
+  var lines: List<Text> = text.lines().map(line => "{line.cut('#').0.trim()}")
+  index = each(0..lines.size)
+  (word, some(value)) = lines[index].cut(' ') else return
+  if word == "scene" or word == "card" { return }  // Any words make a name.
+
+  lines[index] = each(
+    "{word}",
+    "{word}s {value}",
+    "{word}: {value}",
+    "{word} -{value}",
+    "{word} ~{value}",
+    "{word} 1,{value}",
+    "{word} 1 {value}",
+    "{word} {value}s",
+    "{word} {value} 1",
+  )
+
+  expect outcome(lines).starts_with("{index + 1}: ")
+}
+
+test "chances that miss 100% by a hair are refused" {
+  wrong = each("74.999999999999999999999999%", "75.000000000000000000000001%")
+  expect outcome_with("75%", wrong).starts_with(`7: scene "plain sky" has chances that total `)
+}
+
+test "a count may be 2^60, and no more" {
+  expect parse(sample.replace("60", "{1 << 60}")).burst == 1 << 60
+  expect outcome_with("60", "{(1 << 60) + 1}") == "4: burst is too large to count"
+}
+
+test "a card that follows a comment and a lone CR isn't left out" {
+  expect outcome_with("target 40", "target 40  # A comment.\rcard slower\rspeed 1 MB/s")
+    == "15: a line has to end with LF or CR LF"
+}
+
+// These are all the other characters that Unicode says end a line.
+const other_endings: List<Text> = ["\r", "\u{b}", "\u{c}", "\u{85}", "\u{2028}", "\u{2029}"]
+
+test "two lines with any other ending between them are refused, and never read as one" {
+  text = "{sample}\nstarts paused\nmemory-step 64 MB".replace("\n\n", "\n")
+  var lines: List<Text> = text.lines().map(line => line)
+  index = each(0..lines.size - 1)
+  below = lines.remove(index + 1)
+  lines[index].add("{each("", " # A comment.")}{each(other_endings)}{below}")
+  expect outcome(lines).starts_with("{index + 1}: ")
+}
+
 // Returns "scene" or "card" for the heading that a line at this position is under.
 fn heading_above(lines: [Text], position: Int) -> Text? {
   lines[..position].map(line => "{first_word(line)}").last_where(word => word is "scene" | "card")
@@ -198,29 +203,9 @@ table heading_for(word: Str) -> Text? {
   else             => none
 }
 
-fn outcome(lines: [Text]) -> Text {
-  _ = parse(lines.join("\n")) catch e { return "{e.line else 0}: {e.message}" }
-  "accepted"
-}
-
 test "a card's second speed is refused" {
-  text = """
-    buffer 40 MB
-    frame-rate 10 fps
-    ticks-per-frame 1
-    burst 5
-    confidence 90%
-    target 4
-    scene plain
-      size 20 MB 100%
-    card budget
-      speed 200 MB/s
-      writes-for 10 s
-      pauses-for 1 s
-      starts writing
-      speed 50 MB/s
-    """
-  expect parse(text) fails Mistake { line: 14, message: "speed was already given, on line 10" }
+  text = with_card(["speed 200 MB/s", "writes-for 10 s", "pauses-for 1 s", "starts writing"])
+  expect outcome([text + "speed 50 MB/s"]) == "14: speed was already given, on line 10"
 }
 
 // Returns what should become of the scene that has a line at this position, if each of its lines is
@@ -286,7 +271,7 @@ test "a shot has a size, and no chance" {
 }
 
 test "a scene with sizes and shots is refused at the first line of the second kind" {
-  expect outcome([no_cards, "shot 20 MB", "shot 30 MB", "card steady", "speed 100 MB/s"])
+  expect outcome([with_scene(["size 20 MB 100%", "shot 20 MB", "shot 30 MB"])])
     == "9: shot can't share a scene with the size on line 8"
 
   // The camera's own lines don't end a scene, and the kinds are compared before a value is read.
@@ -294,20 +279,8 @@ test "a scene with sizes and shots is refused at the first line of the second ki
     == "5: size can't share a scene with the shot on line 2"
 }
 
-// The camera's own lines and a scene, which take up lines 1 to 8.
-const no_cards = """
-  buffer 40 MB
-  frame-rate 10 fps
-  ticks-per-frame 1
-  burst 5
-  confidence 90%
-  target 4
-  scene plain
-    size 20 MB 100%
-  """
-
 test "a card with just a speed and a start is refused" {
-  expect outcome([no_cards, "card budget", "  speed 100 MB/s", "  starts paused"])
+  expect outcome([with_card(["speed 100 MB/s", "starts paused"])])
     == `9: card "budget" needs a line such as "writes-for 2 s"`
 }
 
@@ -319,7 +292,7 @@ test "a card has a speed alone, or both spells too and perhaps a start, in any o
     "pauses-for 1 s",
     "starts {start.name}",
   ]
-  var lines: List<Text> = [no_cards, "card a"]
+  var lines = List<Text>()
   for _ in 0..each(0..=4) { lines.push(unused.remove(each(0..unused.size))) }
 
   missing = unused.map(line => "{first_word(line)}").join(" ")
@@ -329,14 +302,14 @@ test "a card has a speed alone, or both spells too and perhaps a start, in any o
     "starts" => Pausing { ..pausing, start: :either }
     "writes-for pauses-for starts" => none
     else => {
-      expect outcome(lines)
-        .starts_with("9: card \"a\" needs a line such as \"{first_word(missing)} ")
+      expect outcome([with_card(lines)])
+        .starts_with("9: card \"budget\" needs a line such as \"{first_word(missing)} ")
       return
     }
   }
 
-  expect parse(lines.join("\n")).cards
-    == [Card { name: "a", line: 9, speed: whole(u64(speed)), pausing: expected }]
+  expect parse(with_card(lines)).cards
+    == [Card { name: "budget", line: 9, speed: whole(u64(speed)), pausing: expected }]
 }
 
 test "only memory-step, grain and starts may be left out" {
@@ -352,7 +325,8 @@ test "only memory-step, grain and starts may be left out" {
 }
 
 test "a scene and a card may both be called studio" {
-  found = parse("{no_cards.replace("plain", "studio")}\ncard studio\n  speed 100 MB/s")
+  found =
+    parse(with_card(["speed 100 MB/s"]).replace("plain", "studio").replace("budget", "studio"))
   expect found.scenes.map(scene => scene.name) == ["studio"]
   expect found.cards.map(card => card.name) == ["studio"]
 }
@@ -378,7 +352,7 @@ test "a name is refused just when an earlier heading of the same kind has the sa
 }
 
 test "a scene needs a printable name, as a card does" {
-  expect complaint("plain sky", each("", "\u{1b}[2J")) == "7: a scene needs a printable name"
+  expect outcome_with("plain sky", each("", "\u{1b}[2J")) == "7: a scene needs a printable name"
 }
 
 // Every unit of every kind of line, no unit at all, and some near misses.
@@ -439,7 +413,7 @@ test "a size that lacks any part but its percent sign, or has one twice, is refu
   }
 
   size = parts.join(" ").replace(" %", each(" %", "%"))
-  expect outcome([no_cards.replace("20 MB 100%", size), "card steady", "speed 100 MB/s"])
+  expect outcome([with_scene(["size {size}"])])
     == `8: size should be written as in "size 24 MB 60%"`
 }
 
@@ -451,5 +425,5 @@ test "a word in capitals, or a heading for the camera, isn't guessed at" {
 }
 
 test "a start in capitals isn't guessed at" {
-  expect complaint("ms", "ms\nstarts Paused") == "15: starts has to be writing, paused or either"
+  expect outcome_with("ms", "ms\nstarts Paused") == "15: starts has to be writing, paused or either"
 }
