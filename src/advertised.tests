@@ -1,7 +1,5 @@
 import ./fraction { ratio, whole }
-import ./samples {
-  OneToThree, SmallCard, SmallRounding, SmallScene, even_scene, listed_stalls, steady_card,
-}
+import ./samples { Eighths, OneToThree, SmallCamera, even_scene, listed_stalls, steady_card }
 
 // Bursts of 1, 2, 3 and 4 frames last with chances of 1, 3/4, 1/8 and 0.
 fn coin_camera() -> Camera {
@@ -30,32 +28,18 @@ test "the worst scene on the worst card sets the count, wherever they're listed"
   expect rate(Camera { buffer: 12, scenes, cards }, 99, whole(1)).count == 4
 }
 
-type Eighths = u8 where 1 <= it <= 8
-type SmallBuffer = u8 where it <= 8
-
 test "just the counts up to the advertised one are met by every scene and card" (
-  scenes: [SmallScene; 2],
-  cards: [SmallCard; 2],
-  buffer: SmallBuffer,
+  drawn: SmallCamera<8>,
   length: OneToThree,
   eighths: Eighths,
-  rounding: SmallRounding,
 ) {
-  camera = Camera {
-    buffer,
-    scenes: scenes.map(s => s.scene()),
-    cards: cards.map(c => c.card()),
-    rounding: each(:exact, rounding.rounding()),
-  }
-
+  camera = drawn.camera()
   var is_met = List.filled(length, true)
   for scene in camera.scenes {
     for card in camera.cards {
+      trial = Trial { scene, card, buffer: camera.buffer, rounding: camera.rounding }
       var risk = whole(0)
-      for index, stall in listed_stalls(
-        Trial { scene, card, buffer, rounding: camera.rounding },
-        length,
-      ) {
+      for index, stall in listed_stalls(trial, length) {
         risk = risk.add(stall)
         if risk.compare(ratio(8 - eighths, 8)) > 0 { is_met[index] = false }
       }

@@ -1,8 +1,6 @@
 import ./camera { Rounding }
 import ./fraction { whole }
-import ./samples {
-  OneToThree, SmallCard, SmallRounding, SmallScene, even_scene, listed_stalls, steady_card,
-}
+import ./samples { OneToThree, SmallTrial, even_scene, listed_stalls, steady_card }
 
 fn stalls(frames: [Frame]) -> List<Text> { frames.map(frame => frame.stall_chance().exact_text()) }
 
@@ -10,43 +8,20 @@ fn even_trial(amounts: [Int], card: Card, buffer: Int, rounding: Rounding = :exa
   Trial { scene: even_scene(amounts), card, buffer, rounding }
 }
 
-type SmallBuffer = u8 where it <= 12
-
 test "the odds are those found by listing every history" (
-  scene: SmallScene,
-  card: SmallCard,
-  buffer: SmallBuffer,
+  drawn: SmallTrial<12>,
   length: OneToThree,
-  rounding: SmallRounding,
 ) {
-  trial = Trial {
-    scene: scene.scene(),
-    card: card.card(),
-    buffer,
-    rounding: each(:exact, rounding.rounding()),
-  }
-
+  trial = drawn.trial()
   var found = stalls(follow(trial, length))
   found.grow_to(length, "0")
   listed = listed_stalls(trial, length)
   expect found == listed.map(chance => chance.exact_text())
 }
 
-test "at every frame, stalling and lasting total one" (
-  scene: SmallScene,
-  card: SmallCard,
-  buffer: SmallBuffer,
-  rounding: SmallRounding,
-) {
-  trial = Trial {
-    scene: scene.scene(),
-    card: card.card(),
-    buffer,
-    rounding: each(:exact, rounding.rounding()),
-  }
-
+test "at every frame, stalling and lasting total one" (drawn: SmallTrial<12>) {
   var stalled = whole(0)
-  for frame in follow(trial, 20) {
+  for frame in follow(drawn.trial(), 20) {
     stalled = stalled.add(frame.stall_chance())
     expect stalled.add(frame.lasting_chance()).exact_text() == "1"
   }

@@ -1,6 +1,6 @@
 import ./camera { Camera, PictureSize, Scene }
 import ./fraction { ratio, whole }
-import ./samples { SmallCard, SmallScene, even_scene, steady_card }
+import ./samples { SmallTrial, camera_of, even_scene, steady_card }
 
 fn table_for(camera: Camera, length: Int, confidence: Fraction, style: Style) -> List<Text> {
   draw(advertised.rate(camera, length, confidence).outlooks[0][0], style).lines().map(line => line)
@@ -60,14 +60,8 @@ test "a stall is shown however unlikely it is" {
   expect table_for(camera, 2, whole(1), :fractions)[1].starts_with("    1  1/{1 << 60} ")
 }
 
-type SmallBuffer = u8 where it <= 12
-
-test "the fractions that are printed total exactly one" (
-  scene: SmallScene,
-  card: SmallCard,
-  buffer: SmallBuffer,
-) {
-  camera = Camera { buffer, scenes: [scene.scene()], cards: [card.card()] }
+test "the fractions that are printed total exactly one" (drawn: SmallTrial<12>) {
+  camera = camera_of(drawn.trial())
   var total = whole(0)
   for line in table_for(camera, 12, ratio(1, 2), :fractions)[1..] {
     total = total.add(fraction.parse(line.words().list()[1]) else panic("it's a fraction"))

@@ -1,23 +1,9 @@
 import ./burst
-import ./camera { Trial }
 import ./fraction { ratio, whole }
-import ./samples { SmallCard, SmallRounding, SmallScene }
+import ./samples { SmallTrial }
 
-type SmallBuffer = u8 where it <= 20
-
-test "the estimate is close to the exact risk" (
-  scene: SmallScene,
-  card: SmallCard,
-  buffer: SmallBuffer,
-  rounding: SmallRounding,
-) {
-  trial = Trial {
-    scene: scene.scene(),
-    card: card.card(),
-    buffer,
-    rounding: each(:exact, rounding.rounding()),
-  }
-
+test "the estimate is close to the exact risk" (drawn: SmallTrial<20>) {
+  trial = drawn.trial()
   frames = burst.follow(trial, 12)
   lasting = frames[frames.size - 1].lasting_chance()
   exact = if lasting.is_zero() { 1.0 } else { allowed_risk(lasting) }

@@ -1,6 +1,8 @@
 import ./camera { Card, PictureSize, Scene, StateOdds }
 import ./fraction { ratio, whole }
-import ./samples { OneToThree, SmallCard, SmallRounding, SmallScene, even_scene, steady_card }
+import ./samples {
+  Eighths, OneToThree, SmallCamera, SmallTrial, camera_of, even_scene, steady_card,
+}
 
 fn stuck_camera(buffer: Int) -> Camera {
   Camera { buffer, scenes: [even_scene([1, 2])], cards: [steady_card(0)] }
@@ -27,23 +29,12 @@ test "a buffer too large to count isn't an answer" {
   expect extra_steps(camera, 1, 2, whole(1)) is none
 }
 
-type Eighths = u8 where 1 <= it <= 8
-
 test "the answer is the one found by adding a step at a time" (
-  scenes: [SmallScene; 2],
-  cards: [SmallCard; 2],
-  buffer: OneToThree,
+  drawn: SmallCamera<3>,
   step: OneToThree,
   eighths: Eighths,
-  rounding: SmallRounding,
 ) {
-  camera = Camera {
-    buffer,
-    scenes: scenes.map(s => s.scene()),
-    cards: cards.map(c => c.card()),
-    rounding: each(:exact, rounding.rounding()),
-  }
-
+  camera = drawn.camera()
   confidence = ratio(eighths, 8)
   var larger = copy camera, steps = 0
   while advertised.rate(larger, 6, confidence).count < 6 {
@@ -74,25 +65,16 @@ fn with_rare_pauses(odds: StateOdds) -> StateOdds {
 }
 
 test "the first guess for certainty is right, whichever sizes and pauses are rare" (
-  small_scene: SmallScene,
-  small_card: SmallCard,
-  rounding: SmallRounding,
+  drawn: SmallTrial<0>,
 ) {
-  var scene = small_scene.scene()
-  scene.sizes[0].weight = many
-  usual = small_card.card()
-  card = Card {
-    ..usual,
-    after_writing: with_rare_pauses(usual.after_writing),
-    after_pausing: with_rare_pauses(usual.after_pausing),
+  var trial = drawn.trial()
+  trial.scene.sizes[0].weight = many
+  trial.card = Card {
+    ..trial.card,
+    after_writing: with_rare_pauses(trial.card.after_writing),
+    after_pausing: with_rare_pauses(trial.card.after_pausing),
   }
 
-  camera = Camera {
-    buffer: 0,
-    scenes: [scene],
-    cards: [card],
-    rounding: each(:exact, rounding.rounding()),
-  }
-
+  camera = camera_of(trial)
   expect extra_steps(camera, 1, 24, whole(1)) == guess_steps(camera, 1, 24, whole(1), max_number)
 }

@@ -1,9 +1,11 @@
-// Small scenes and cards for tests, and a plain way to find their odds.
-import ./camera { Card, PictureSize, Rounding, Scene, StateOdds, Trial }
+// Small scenes, cards and cameras for tests, and a plain way to find their odds.
+import ./camera { Camera, Card, PictureSize, Rounding, Scene, StateOdds, Trial }
 import ./fraction { Fraction, ratio, whole }
 
-pub type Few = u8 where it <= 4
+pub type UpTo<most> = u8 where it <= most
+pub type Few = UpTo<4>
 pub type OneToThree = u8 where 1 <= it <= 3
+pub type Eighths = u8 where 1 <= it <= 8  // This is a confidence.
 
 pub data SmallSize { amount: Few, weight: OneToThree }
 pub data SmallScene { first: SmallSize, second: SmallSize?, third: SmallSize? }
@@ -43,12 +45,54 @@ fn in_quarters(paused: Few) -> StateOdds { StateOdds { writing: 4 - paused, paus
 pub type SmallGrain = u8 where 1 <= it <= 5
 pub type SmallRounding = exact | up(SmallGrain) | down(SmallGrain)
 
-pub fn SmallRounding.rounding(self) -> Rounding {
-  match self {
+// A test that calls this runs with no rounding, as well as with the one that was drawn.
+fn SmallRounding.each_rounding(self) -> Rounding {
+  drawn: Rounding = match self {
     :exact => :exact
     :up(grain) => :up(grain)
     :down(grain) => :down(grain)
   }
+
+  each(:exact, drawn)
+}
+
+// Each test chooses `largest_buffer`, so that bursts of its length often fill the buffer.
+pub data SmallTrial<largest_buffer> {
+  scene: SmallScene,
+  card: SmallCard,
+  buffer: UpTo<largest_buffer>,
+  rounding: SmallRounding,
+}
+
+pub fn SmallTrial.trial(self) -> Trial {
+  Trial {
+    scene: @scene.scene(),
+    card: @card.card(),
+    buffer: @buffer,
+    rounding: @rounding.each_rounding(),
+  }
+}
+
+pub data SmallCamera<largest_buffer> {
+  scenes: [SmallScene; 2],
+  cards: [SmallCard; 2],
+  buffer: UpTo<largest_buffer>,
+  rounding: SmallRounding,
+}
+
+pub fn SmallCamera.camera(self) -> Camera {
+  Camera {
+    buffer: @buffer,
+    scenes: @scenes.map(scene => scene.scene()),
+    cards: @cards.map(card => card.card()),
+    rounding: @rounding.each_rounding(),
+  }
+}
+
+// A camera with just the trial's scene and card.
+pub fn camera_of(trial: Trial) -> Camera {
+  Trial { scene, card, buffer, rounding } = trial
+  Camera { buffer, scenes: [scene], cards: [card], rounding }
 }
 
 // A scene whose sizes are equally likely.
