@@ -2,9 +2,9 @@
 part proofs/caution
 
 import big { Nat }
-import ./camera
+import ./camera { Card }
 import ./conversion
-import ./description { Card, Description, Positive }
+import ./description { DescribedCard, Description, Positive }
 import ./fraction { Fraction, whole }
 import ./plan { Plan }
 
@@ -21,13 +21,13 @@ spec fn is_short(seconds: Fraction, frame_rate: Fraction, ticks_per_frame: Int) 
   seconds.top() * frame_rate.top() * ticks_per_frame < 10 * seconds.bottom() * frame_rate.bottom()
 }
 
-spec fn is_coarse(card: Card, frame_rate: Fraction, ticks_per_frame: Int) -> Bool {
+spec fn is_coarse(card: DescribedCard, frame_rate: Fraction, ticks_per_frame: Int) -> Bool {
   pausing = card.pausing else return false
   is_short(pausing.writes_for, frame_rate, ticks_per_frame)
     or is_short(pausing.pauses_for, frame_rate, ticks_per_frame)
 }
 
-spec fn coarse_among(cards: [Card], given: Description) -> [Card] {
+spec fn coarse_among(cards: [DescribedCard], given: Description) -> [DescribedCard] {
   cards.filter(card => is_coarse(card, given.frame_rate, given.ticks_per_frame))
 }
 
@@ -49,7 +49,7 @@ pub spec fn is_caution_for(found: Caution?, given: Description) -> Bool {
 
 // Whether a card, as the calculation sees it, never pauses, or ends each spell after a tick with a
 // chance of at most 1 in 10.
-pub spec fn has_long_spells(card: camera.Card) -> Bool {
+pub spec fn has_long_spells(card: Card) -> Bool {
   (writing, pausing) = (card.after_writing, card.after_pausing)
   (card.first_tick.paused == 0 and writing.paused == 0)
     or (9 * writing.paused <= writing.writing and 9 * pausing.writing <= pausing.paused)
@@ -82,7 +82,7 @@ pub fn find(given: Description) -> Caution? {
 }
 
 // Returns the fewest ticks per frame with which the card isn't coarse.
-fn needed_for_card(card: Card, frame_rate: Positive) -> Nat {
+fn needed_for_card(card: DescribedCard, frame_rate: Positive) -> Nat {
   claim every ticks: Int {
     if ticks >= 1 {
       is_coarse(card, frame_rate, ticks) == (ticks < result.value())

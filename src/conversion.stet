@@ -1,7 +1,7 @@
 // What it means for a plan to be the camera that was described. Only claims use this. It works back
 // from the whole numbers to megabytes, seconds and chances, and shares no code with the conversion.
 import ./camera { Card, Rounding, Scene, StateOdds }
-import ./description { Description, Pausing }
+import ./description { DescribedCard, DescribedScene, Description, Pausing }
 import ./fraction { Fraction }
 import ./plan { Plan }
 
@@ -28,7 +28,7 @@ spec fn is_rounding_for(rounding: Rounding, given: Description, per_megabyte: In
 }
 
 // Each size has its described amount, and its share of all the weight is its described chance.
-pub spec fn is_scene_for(scene: Scene, given: description.Scene, per_megabyte: Int) -> Bool {
+pub spec fn is_scene_for(scene: Scene, given: DescribedScene, per_megabyte: Int) -> Bool {
   all_weight = scene.sizes.sum(size => size.weight)
   scene.name == given.name
     and scene.sizes.size == given.sizes.size
@@ -40,7 +40,7 @@ pub spec fn is_scene_for(scene: Scene, given: description.Scene, per_megabyte: I
 
 pub spec fn is_card_for(
   card: Card,
-  given: description.Card,
+  given: DescribedCard,
   tick: Fraction,
   per_megabyte: Int,
 ) -> Bool {

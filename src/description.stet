@@ -2,7 +2,8 @@
 import ./camera { Confidence, Count }
 import ./fraction { Fraction, ratio, whole }
 
-// Memory is in megabytes, and time is in seconds.
+// Memory is in megabytes, and time is in seconds. camera.stet has the same things in whole numbers,
+// as the calculation sees them.
 pub data Description {
   buffer: Fraction,
   frame_rate: Positive,
@@ -12,36 +13,36 @@ pub data Description {
   target: Count,
   memory_step: Positive,
   grain: Positive?,
-  scenes: List<Scene>,
-  cards: List<Card>,
+  scenes: List<DescribedScene>,
+  cards: List<DescribedCard>,
 }
 
 pub type Positive = Fraction where not it.is_zero()
 
-pub type Scene {
+pub type DescribedScene {
   pub readonly name: Text,
   pub readonly line: Int,
-  pub readonly sizes: List<PictureSize>,
+  pub readonly sizes: List<DescribedSize>,
 }
   claim total_top(@sizes) == total_bottom(@sizes)  // Its chances total exactly one.
 
-pub data PictureSize { megabytes: Fraction, chance: Positive }
+pub data DescribedSize { megabytes: Fraction, chance: Positive }
 
 // The numerator and the denominator of the sum of some sizes' chances.
-pub spec fn total_top(sizes: [PictureSize]) -> Int {
+pub spec fn total_top(sizes: [DescribedSize]) -> Int {
   last = sizes.last() else return 0
   others = sizes[..sizes.size - 1]
   total_top(others) * last.chance.bottom() + last.chance.top() * total_bottom(others)
 }
 
-pub spec fn total_bottom(sizes: [PictureSize]) -> Int {
+pub spec fn total_bottom(sizes: [DescribedSize]) -> Int {
   claim result > 0
 
   last = sizes.last() else return 1
   total_bottom(sizes[..sizes.size - 1]) * last.chance.bottom()
 }
 
-pub data Card { name: Text, line: Int, speed: Fraction, pausing: Pausing? }
+pub data DescribedCard { name: Text, line: Int, speed: Fraction, pausing: Pausing? }
 pub data Pausing { writes_for: Positive, pauses_for: Positive, start: Start }
 pub type Start = writing | paused | either
 
@@ -214,7 +215,7 @@ fn Section.mistake(self, problem: Str) -> Mistake {
   Mistake { line: @line, message: "{@place.name} \"{@name}\" {problem}" }
 }
 
-fn Section.scene(self) -> Scene {
+fn Section.scene(self) -> DescribedScene {
   if @entries.is_empty() { fail @missing(:picture_size) }
 
   sizes = if @has(:shot) { equally_likely(@entries) } else { possible_sizes(@entries) }
@@ -223,25 +224,28 @@ fn Section.scene(self) -> Scene {
     fail @mistake("has chances that total {total.exact_text()}, and not 1")
   }
 
-  Scene { name: @name, line: @line, sizes }
+  DescribedScene { name: @name, line: @line, sizes }
 }
 
-fn equally_likely(shots: [Entry]) -> List<PictureSize> {
-  shots.map(shot => PictureSize { megabytes: shot.megabytes(), chance: ratio(1, u64(shots.size)) })
+fn equally_likely(shots: [Entry]) -> List<DescribedSize> {
+  shots.map(shot => DescribedSize {
+    megabytes: shot.megabytes(),
+    chance: ratio(1, u64(shots.size)),
+  })
 }
 
 // A size with a chance of 0% is read, and then left out.
-fn possible_sizes(entries: [Entry]) -> List<PictureSize> {
-  var sizes = List<PictureSize>()
+fn possible_sizes(entries: [Entry]) -> List<DescribedSize> {
+  var sizes = List<DescribedSize>()
   for entry in entries {
     (megabytes, chance) = entry.size_and_chance()
-    if not chance.is_zero() { sizes.push(PictureSize { megabytes, chance }) }
+    if not chance.is_zero() { sizes.push(DescribedSize { megabytes, chance }) }
   }
 
   sizes
 }
 
-fn total_chance(sizes: [PictureSize]) -> Fraction {
+fn total_chance(sizes: [DescribedSize]) -> Fraction {
   claim result.equals(total_top(sizes), total_bottom(sizes))
 
   var total = whole(0)
@@ -262,8 +266,8 @@ fn total_chance(sizes: [PictureSize]) -> Fraction {
   total
 }
 
-fn Section.card(self) -> Card {
-  Card { name: @name, line: @line, speed: @required(:speed).speed(), pausing: @pausing() }
+fn Section.card(self) -> DescribedCard {
+  DescribedCard { name: @name, line: @line, speed: @required(:speed).speed(), pausing: @pausing() }
 }
 
 // A card with none of the lines about pausing never pauses. One with any of them needs both spells.

@@ -78,14 +78,14 @@ test "every part of a description is read, in megabytes and seconds" {
   expect found.confidence == ratio(199, 200) and found.memory_step == whole(1)
   expect found.grain is none
 
-  sizes: List<PictureSize> = [
-    PictureSize { megabytes: whole(18), chance: ratio(1, 4) },
-    PictureSize { megabytes: ratio(1, 2), chance: ratio(3, 4) },
+  sizes: List<DescribedSize> = [
+    DescribedSize { megabytes: whole(18), chance: ratio(1, 4) },
+    DescribedSize { megabytes: ratio(1, 2), chance: ratio(3, 4) },
   ]
-  expect found.scenes == [Scene { name: "plain sky", line: 7, sizes }]
+  expect found.scenes == [DescribedScene { name: "plain sky", line: 7, sizes }]
 
   pausing = Pausing { writes_for: whole(2), pauses_for: ratio(1, 4), start: :either }
-  expect found.cards == [Card { name: "slow", line: 11, speed: whole(90), pausing }]
+  expect found.cards == [DescribedCard { name: "slow", line: 11, speed: whole(90), pausing }]
 }
 
 test "the optional lines are read" {
@@ -93,7 +93,8 @@ test "the optional lines are read" {
     parse("{sample}\nstarts paused\nmemory-step 64 MB\ncard steady\nspeed 0 GB/s\ngrain 2500 kB")
   expect found.memory_step == whole(64) and found.grain == ratio(5, 2)
   expect found.cards[0].pausing?.start == :paused
-  expect found.cards[1] == Card { name: "steady", line: 18, speed: whole(0), pausing: none }
+  expect found.cards[1]
+    == DescribedCard { name: "steady", line: 18, speed: whole(0), pausing: none }
 }
 
 test "a million bytes are a megabyte" {
@@ -254,7 +255,7 @@ test "one more line of any kind, anywhere, is refused unless it joins its own ki
 
 test "a size that's given twice counts twice" {
   found = parse(complete.replace("size 30 MB", "size 10 MB"))
-  half = PictureSize { megabytes: whole(10), chance: ratio(1, 2) }
+  half = DescribedSize { megabytes: whole(10), chance: ratio(1, 2) }
   expect found.scenes[1].sizes == [half, half]
 }
 
@@ -262,7 +263,7 @@ test "shots are equally likely, and a repeated one counts each time" {
   found = parse("{complete}\nshot 10 MB\nshot 10000 kB")
   sizes = [ratio(24_113_456, 1_000_000).reduced(), whole(10), whole(10)]
   expect found.scenes[2].sizes
-    == sizes.map(megabytes => PictureSize { megabytes, chance: ratio(1, 3) })
+    == sizes.map(megabytes => DescribedSize { megabytes, chance: ratio(1, 3) })
 }
 
 test "a shot has a size, and no chance" {
@@ -309,7 +310,7 @@ test "a card has a speed alone, or both spells too and perhaps a start, in any o
   }
 
   expect parse(with_card(lines)).cards
-    == [Card { name: "budget", line: 9, speed: whole(u64(speed)), pausing: expected }]
+    == [DescribedCard { name: "budget", line: 9, speed: whole(u64(speed)), pausing: expected }]
 }
 
 test "only memory-step, grain and starts may be left out" {

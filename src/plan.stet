@@ -4,7 +4,9 @@ part proofs/plan
 import big { Nat }
 import ./camera { Camera, Card, Count, PictureSize, Scene, StateOdds }
 import ./conversion
-import ./description { Description, Mistake, Pausing, Positive }
+import ./description {
+  DescribedCard, DescribedScene, DescribedSize, Description, Mistake, Pausing, Positive,
+}
 import ./fraction { Fraction, common_denominator, whole }
 
 pub data Plan {
@@ -53,7 +55,7 @@ fn tick_length(frame_rate: Positive, ticks_per_frame: Count) -> Fraction {
   tick
 }
 
-fn make_scene(scene: description.Scene, per_megabyte: Nat) -> Scene {
+fn make_scene(scene: DescribedScene, per_megabyte: Nat) -> Scene {
   proved require per_megabyte.value() > 0
   claim if succeeds { conversion.is_scene_for(result, scene, per_megabyte.value()) }
 
@@ -73,7 +75,7 @@ fn make_scene(scene: description.Scene, per_megabyte: Nat) -> Scene {
 }
 
 fn make_card(
-  card: description.Card,
+  card: DescribedCard,
   ticks_per_frame: Count,
   tick: Fraction,
   per_megabyte: Nat,

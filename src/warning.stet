@@ -1,6 +1,6 @@
 // Warns about a scene whose sizes can fill the buffer to so many levels that a run may be huge.
 import io
-import ./description { Description, Scene }
+import ./description { DescribedScene, Description }
 import ./fraction { Fraction, whole }
 
 const many_levels = 10_000
@@ -22,8 +22,8 @@ pub fn scene_needing_grain(given: Description) -> Text? {
   given.scenes.first_where(scene => is_fine(scene, given.buffer))?.name
 }
 
-// A size with a chance of 0% doesn't count, and a Scene has none.
-fn is_fine(scene: Scene, buffer: Fraction) -> Bool {
+// A size with a chance of 0% doesn't count, and a DescribedScene has none.
+fn is_fine(scene: DescribedScene, buffer: Fraction) -> Bool {
   first = scene.sizes[0].megabytes
   if scene.sizes.all(size => size.megabytes.compare(first) == 0) { return false }
 

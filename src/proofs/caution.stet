@@ -39,7 +39,7 @@ pub proof fn none_is_safe(found: Caution?, given: Description, planned: Plan) {
   }
 }
 
-proof fn card_is_safe(card: camera.Card, described: Card, given: Description, planned: Plan) {
+proof fn card_is_safe(card: Card, described: DescribedCard, given: Description, planned: Plan) {
   spec tick = planned.tick
 
   require given.frame_rate.equals(tick.bottom(), tick.top() * given.ticks_per_frame)

@@ -2,7 +2,7 @@
 part of plan
 
 // If each weight is its chance's share of `total`, they add up to all the chances' share of it.
-proof fn weights_total(sizes: [PictureSize], given: [description.PictureSize], total: Int) {
+proof fn weights_total(sizes: [PictureSize], given: [DescribedSize], total: Int) {
   require sizes.size == given.size
   require every index, size in sizes { given[index].chance.equals(size.weight, total) }
   claim sizes.sum(size => size.weight) * description.total_bottom(given)
