@@ -15,7 +15,7 @@ import ./proofs/safe_grain
 
 pub data Answers {
   planned: Plan,
-  shown: Findings,  // These are for the planned burst, which is rounded up if there's a grain.
+  as_planned: Findings,     // The planned burst is rounded up if there's a grain.
   rounded_down: Findings?,  // With a grain, these show what it may have cost.
   caution: Caution?,
 }
@@ -31,7 +31,7 @@ pub data Findings {
 pub fn work_out(given: Description) -> Answers {
   claim if succeeds { conversion.is_plan_for(result.planned, given) }
   claim if succeeds {
-    result.shown.are_for(result.planned.camera, result.planned, given)
+    result.as_planned.are_for(result.planned.camera, result.planned, given)
   }
 
   claim if succeeds {
@@ -53,18 +53,19 @@ pub fn work_out(given: Description) -> Answers {
   // Nobody is told to buy memory for a count that they can already advertise, or that they need
   // none for one that they can't.
   claim if succeeds and given.target <= given.burst {
-    (result.shown.extra_megabytes.top() == 0) == (result.shown.rating.count >= given.target)
+    (result.as_planned.extra_megabytes.top() == 0)
+      == (result.as_planned.rating.count >= given.target)
   }
 
   planned = plan.make(given)
-  (shown, rounded_down) = parallel.both_complete(
+  (as_planned, rounded_down) = parallel.both_complete(
     () => find(planned.camera, planned, given),
     () => find_rounded_down(planned, given),
   )
 
-  found = caution.find(given)
-  proof caution.none_is_safe(found, given, planned)
-  all = Answers { planned, shown, rounded_down, caution: found }
+  tick_caution = caution.find(given)
+  proof caution.none_is_safe(tick_caution, given, planned)
+  all = Answers { planned, as_planned, rounded_down, caution: tick_caution }
   proof grain_is_safe(all, given)
   all
 }
@@ -109,9 +110,9 @@ spec fn Findings.are_for(self, camera: Camera, planned: Plan, given: Description
 }
 
 // Whether there are findings just if there's a grain, and they're for rounding down to it.
-spec fn are_rounded_down_for(found: Findings?, planned: Plan, given: Description) -> Bool {
-  :up(grain) = planned.camera.rounding else return found is none
-  found is some(findings)
+spec fn are_rounded_down_for(down: Findings?, planned: Plan, given: Description) -> Bool {
+  :up(grain) = planned.camera.rounding else return down is none
+  down is some(findings)
     and findings.are_for(Camera { ..planned.camera, rounding: :down(grain) }, planned, given)
 }
 
@@ -141,7 +142,7 @@ spec fn Answers.has_ranges_for(self, given: Description) -> Bool {
   down = @rounded_down else return given.grain is none
   every exact: Findings {
     if exact.are_for(Camera { ..@planned.camera, rounding: :exact }, @planned, given) {
-      @shown.are_no_better_than(exact) and exact.are_no_better_than(down)
+      @as_planned.are_no_better_than(exact) and exact.are_no_better_than(down)
     }
   }
 }

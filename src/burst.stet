@@ -1,7 +1,8 @@
 // Follows the buffer and the card through a burst, tick by tick, for one scene on one card.
 //
 // Each frame period begins with a picture, and then has the card's ticks. A chance is kept as a
-// whole number of equally likely ways, so that nothing is ever rounded or divided.
+// whole number of equally likely ways, so that it's always exact. Only amounts of memory are
+// rounded, and only if there's a grain.
 part proofs/burst
 
 import big { Nat }

@@ -25,9 +25,9 @@ pub spec fn is_percent_for(text: [u8], chance: Fraction, rounds_up: Bool) -> Boo
   if text == "100%" { return top == bottom }
   if text == "<0.0001%" { return 0 < top * 1_000_000 < bottom }
   if text == ">99.9999%" { return 0 < (bottom - top) * 1_000_000 < bottom }
-  read_percent(text) is some(shown)
-    and 0 < shown < 1_000_000
-    and is_rounded(shown, chance, rounds_up)
+  read_percent(text) is some(count)
+    and 0 < count < 1_000_000
+    and is_rounded(count, chance, rounds_up)
 }
 
 // Returns a chance in millionths, rounded up or down.

@@ -31,9 +31,9 @@ pub fn write(given: Description, answers: Answers, style: Style, only_card: Str?
     report.add("The lines below cover every card, including those not shown\n")
   }
 
-  report.add(count_line(given, answers.shown.rating))
-  report.add(memory_line(given, answers.shown))
-  if answers.rounded_down is some(down) { report.add(range_lines(answers.shown, down)) }
+  report.add(count_line(given, answers.as_planned.rating))
+  report.add(memory_line(given, answers.as_planned))
+  if answers.rounded_down is some(down) { report.add(range_lines(answers.as_planned, down)) }
   if answers.caution is some(caution) { report.add("\n{caution_lines(caution).join("")}") }
   report
 }
@@ -47,7 +47,7 @@ fn all_pairs(given: Description, answers: Answers) -> List<Pair> {
       pairs.push(Pair {
         scene: scene.name,
         card: card.name,
-        outlook: answers.shown.rating.outlooks[scene_index][card_index],
+        outlook: answers.as_planned.rating.outlooks[scene_index][card_index],
         at_most: answers.rounded_down?.rating.outlooks[scene_index][card_index].count,
       })
     }
@@ -104,11 +104,11 @@ fn count_line(given: Description, rating: Rating) -> Text {
   "Advertised count at {confidence}% confidence: {frames(rating.count)}{limit}\n"
 }
 
-fn memory_line(given: Description, found: Findings) -> Text {
-  answer = if found.extra_megabytes.is_zero() {
+fn memory_line(given: Description, findings: Findings) -> Text {
+  answer = if findings.extra_megabytes.is_zero() {
     "none"
   } else {
-    "{megabytes(found.extra_megabytes)}, for a buffer of {megabytes(found.total_megabytes)}"
+    "{megabytes(findings.extra_megabytes)}, for a buffer of {megabytes(findings.total_megabytes)}"
   }
 
   "Extra memory to advertise {frames(given.target)}: {answer}\n"
@@ -126,22 +126,22 @@ fn range(low: Str, high: Str) -> Text {
   if low == high { low } else { "from {low} to {high}" }
 }
 
-fn caution_lines(found: Caution) -> List<Text> {
-  claim result.size == found.coarse_cards.size + 1
-  claim every index, name in found.coarse_cards {
+fn caution_lines(caution: Caution) -> List<Text> {
+  claim result.size == caution.coarse_cards.size + 1
+  claim every index, name in caution.coarse_cards {
     result[index] == "Caution: card {name} has a spell that averages fewer than 10 ticks\n"
   }
 
   claim result[result.size - 1]
     == "Bursts may be shorter than shown, so raise ticks-per-frame to "
-      + decimal(found.ticks_per_frame.value())
+      + decimal(caution.ticks_per_frame.value())
       + " or more\n"
 
-  var lines = found.coarse_cards.map(name => {
+  var lines = caution.coarse_cards.map(name => {
     "Caution: card {name} has a spell that averages fewer than {enough_ticks} ticks\n"
   })
 
-  advice = "raise ticks-per-frame to {found.ticks_per_frame} or more"
+  advice = "raise ticks-per-frame to {caution.ticks_per_frame} or more"
   lines.push("Bursts may be shorter than shown, so {advice}\n")
   lines
 }

@@ -1,6 +1,7 @@
 // Finds the least number from 0 to some limit that passes a test, given that all the numbers above
 // one that passes do too. It works outward from a guess, so a right guess costs at most two tries.
-//
+import ./camera { max_number }
+
 // The caller runs the test. A claim that called it from here would have to assume that it returns.
 pub type Search {
   pub readonly failing: Int,  // The largest number that has failed, or -1.
@@ -8,11 +9,11 @@ pub type Search {
   pub readonly next: Int,     // The number to try, until the search is done.
   stride: Int,
 }
-  claim -1 <= @failing < @passing <= (1 << 60) + 1
+  claim -1 <= @failing < @passing <= max_number + 1
   claim @passing - @failing == 1 or @failing < @next < @passing
 
 pub fn Search.new(guess: Int, most: Int) -> Search {
-  require 0 <= guess <= most <= 1 << 60
+  require 0 <= guess <= most <= max_number
   claim result.failing == -1 and result.passing == most + 1
 
   Search { failing: -1, passing: most + 1, next: guess, stride: 1 }
@@ -52,7 +53,7 @@ test "the least number is found from any guess" {
 }
 
 test "a far answer is found without overflow" {
-  most = 1 << 60
+  most = max_number
   expect least_passing(0, most, number => number >= most) == most
   expect least_passing(most, most, _ => true) == 0
 }

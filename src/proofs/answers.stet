@@ -1,15 +1,15 @@
 // Shows that the answers without a grain lie between those that round up and down.
 part of answers
 
-proof fn grain_is_safe(found: Answers, given: Description) {
-  spec camera = found.planned.camera
+proof fn grain_is_safe(all: Answers, given: Description) {
+  spec camera = all.planned.camera
 
-  require conversion.is_plan_for(found.planned, given),
-    found.shown.are_for(camera, found.planned, given)
-  require are_rounded_down_for(found.rounded_down, found.planned, given)
+  require conversion.is_plan_for(all.planned, given),
+    all.as_planned.are_for(camera, all.planned, given)
+  require are_rounded_down_for(all.rounded_down, all.planned, given)
 
-  claim found.never_lasts_more_often()
-  claim found.has_ranges_for(given)
+  claim all.never_lasts_more_often()
+  claim all.has_ranges_for(given)
 
   prove every scene in camera.scenes {
     every card in camera.cards {
@@ -26,14 +26,14 @@ proof fn grain_is_safe(found: Answers, given: Description) {
   }
 
   spec unrounded = Camera { ..camera, rounding: :exact }
-  if camera.rounding is :up(grain) and found.rounded_down is some(down) {
+  if camera.rounding is :up(grain) and all.rounded_down is some(down) {
     prove every exact: Findings {
-      if exact.are_for(unrounded, found.planned, given) {
-        found.shown.are_no_better_than(exact) and exact.are_no_better_than(down)
+      if exact.are_for(unrounded, all.planned, given) {
+        all.as_planned.are_no_better_than(exact) and exact.are_no_better_than(down)
       }
     } by {
-      harsher_is_no_better(found.shown, exact, camera, :exact, found.planned, given)
-      harsher_is_no_better(exact, down, unrounded, :down(grain), found.planned, given)
+      harsher_is_no_better(all.as_planned, exact, camera, :exact, all.planned, given)
+      harsher_is_no_better(exact, down, unrounded, :down(grain), all.planned, given)
     }
   }
 }
