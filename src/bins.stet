@@ -4,7 +4,6 @@ part proofs/bins
 
 import ./camera { PictureSize, Trial, Weight, max_number }
 import ./model { rounded, ways_from }
-import ./proofs/longer_bursts
 
 // A rounded size, and the total weight of the pictures that have it.
 pub type Bin = MapEntry<Int, Weight>

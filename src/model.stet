@@ -3,7 +3,7 @@
 part proofs/extremes
 
 import ./camera { Amount, Camera, Confidence, Rounding, Trial }
-import ./proofs/longer_bursts
+import ./proofs/terms { by_size, level_with, ways_with }
 
 // What an amount counts as: itself, or the nearest multiple of the grain on the given side of it.
 pub spec fn rounded(amount: Int, rounding: Rounding) -> Int {

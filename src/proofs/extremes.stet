@@ -53,19 +53,14 @@ proof fn overflows(
     overflows(trial, frames, ticks - 1, left, true, smallest)
   } else if frames > 1 {
     prove every size in trial.scene.sizes {
-      ways_from(
-        trial,
-        frames - 1,
-        card.ticks_per_frame,
-        longer_bursts.level_with(size, trial, level),
-        is_paused,
-      ) == 0
+      ways_from(trial, frames - 1, card.ticks_per_frame, level_with(size, trial, level), is_paused)
+        == 0
     } by {
       overflows(
         trial,
         frames - 1,
         card.ticks_per_frame,
-        longer_bursts.level_with(size, trial, level),
+        level_with(size, trial, level),
         is_paused,
         smallest,
       )
@@ -113,13 +108,13 @@ proof fn all_fit(
   } else if frames > 0 {
     rest = ways_in_all(trial, frames - 1, card.ticks_per_frame)
     prove every size in trial.scene.sizes {
-      longer_bursts.ways_with(size, trial, frames - 1, level, is_paused) == rest * size.weight
+      ways_with(size, trial, frames - 1, level, is_paused) == rest * size.weight
     } by {
       all_fit(
         trial,
         frames - 1,
         card.ticks_per_frame,
-        longer_bursts.level_with(size, trial, level),
+        level_with(size, trial, level),
         is_paused,
         largest,
       )
@@ -129,9 +124,9 @@ proof fn all_fit(
       trial.scene.sizes,
       rest,
       size => size.weight,
-      size => longer_bursts.ways_with(size, trial, frames - 1, level, is_paused),
+      size => ways_with(size, trial, frames - 1, level, is_paused),
     )
-    longer_bursts.by_size(trial, frames - 1, level, is_paused)
+    by_size(trial, frames - 1, level, is_paused)
   }
 }
 

@@ -1,7 +1,7 @@
 // Shows that a larger buffer never makes a burst less likely to last.
 import ../camera { Amount, Camera, Confidence, Trial }
 import ../model { all_ways, can_advertise, lasting_ways, meets, ways_from }
-import ./longer_bursts { by_size, level_with, ways_with }
+import ./terms { by_size, level_with, ways_with }
 
 pub proof fn smaller_fails_too(
   camera: Camera,

@@ -1,8 +1,7 @@
 // Shows that a longer burst is never likelier to last.
-import ../camera { Confidence, PictureSize, Trial }
-import ../model {
-  all_ways, lasting_ways, meets, period_ways, picture_ways, rounded, tick_ways, ways_from,
-}
+import ../camera { Confidence, Trial }
+import ../model { all_ways, lasting_ways, meets, period_ways, picture_ways, tick_ways, ways_from }
+import ./terms { by_size, level_with, ways_with }
 
 pub proof fn longer_fails_too(trial: Trial, frames: Int, longer: Int, confidence: Confidence) {
   require 1 <= frames <= longer, not meets(trial, frames, confidence)
@@ -87,35 +86,6 @@ proof fn one_more_frame(trial: Trial, frames: Int, ticks: Int, level: Int, is_pa
     by_size(trial, frames, level, is_paused)
     by_size(trial, frames - 1, level, is_paused)
   }
-}
-
-// What the buffer would hold with a picture of this size on top of `level`.
-pub spec fn level_with(size: PictureSize, trial: Trial, level: Int) -> Int {
-  rounded(level, trial.rounding) + rounded(size.amount, trial.rounding)
-}
-
-// The ways through a picture of this size, and `frames` more.
-pub spec fn ways_with(
-  size: PictureSize,
-  trial: Trial,
-  frames: Int,
-  level: Int,
-  is_paused: Bool,
-) -> Int {
-  if level_with(size, trial, level) > trial.buffer { return 0 }
-  size.weight * ways_from(
-    trial,
-    frames,
-    trial.card.ticks_per_frame,
-    level_with(size, trial, level),
-    is_paused,
-  )
-}
-
-pub proof fn by_size(trial: Trial, frames: Int, level: Int, is_paused: Bool) {
-  require frames >= 0
-  claim ways_from(trial, frames + 1, 0, level, is_paused)
-    == trial.scene.sizes.sum(size => ways_with(size, trial, frames, level, is_paused))
 }
 
 proof fn one_frame(trial: Trial, ticks: Int, level: Int, is_paused: Bool) {

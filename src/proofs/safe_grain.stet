@@ -1,7 +1,7 @@
 // Shows that rounding up never makes a burst likelier to last, nor rounding down less likely.
 import ../camera { Amount, Camera, Confidence, Rounding, Trial }
 import ../model { all_ways, can_advertise, lasting_ways, meets, ways_from }
-import ./longer_bursts { by_size, level_with, ways_with }
+import ./terms { by_size, level_with, ways_with }
 
 // Whether the first never makes an amount smaller, and the second never makes one larger.
 pub spec fn is_harsher(harsh: Rounding, mild: Rounding) -> Bool {
