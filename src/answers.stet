@@ -11,7 +11,7 @@ import ./fraction { Fraction, whole }
 import ./memory
 import ./model
 import ./plan { Plan }
-import ./proofs/safe_grain
+import ./proofs/milder_bursts
 
 pub data Answers {
   planned: Plan,

@@ -4,7 +4,7 @@ import ./advertised
 import ./camera { Amount, Camera, Confidence, Count, Trial, max_number }
 import ./estimate
 import ./model { can_advertise }
-import ./proofs/larger_buffers
+import ./proofs/milder_bursts
 import ./search { Search }
 
 // Whether so many steps of memory are enough to advertise `target` frames, and no fewer are.
@@ -58,10 +58,11 @@ pub fn extra_steps(camera: Camera, step: Count, target: Count, confidence: Confi
   prove every fewer in 0..=failing {
     not can_advertise(camera, camera.buffer + fewer * step, target, confidence)
   } by {
-    larger_buffers.smaller_fails_too(
+    milder_bursts.milder_advertises_too(
       camera,
-      camera.buffer + failing * step,
       camera.buffer + fewer * step,
+      camera.rounding,
+      camera.buffer + failing * step,
       target,
       confidence,
     )

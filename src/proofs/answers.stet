@@ -22,7 +22,7 @@ proof fn grain_is_safe(all: Answers, given: Description) {
     }
   } by {
     spec trial = Trial { scene, card, buffer: camera.buffer, rounding: camera.rounding }
-    safe_grain.lasts_no_more_often(trial, Trial { ..trial, rounding: :exact }, frames)
+    milder_bursts.lasts_no_more_often(trial, Trial { ..trial, rounding: :exact }, frames)
   }
 
   spec unrounded = Camera { ..camera, rounding: :exact }
@@ -49,20 +49,17 @@ proof fn harsher_is_no_better(
   spec milder = Camera { ..camera, rounding }
   spec (buffer, confidence) = (camera.buffer, given.confidence)
 
-  require safe_grain.is_harsher(camera.rounding, rounding)
+  require milder_bursts.is_as_harsh(camera.rounding, rounding)
   require harsh.are_for(camera, planned, given), mild.are_for(milder, planned, given)
 
   claim harsh.are_no_better_than(mild)
 
   // Whatever the harsher burst reaches, with whatever memory, the milder one reaches too.
-  safe_grain.milder_advertises_too(camera, rounding, buffer, harsh.rating.count, confidence)
-  safe_grain.milder_advertises_too(
-    camera,
-    rounding,
-    buffer + harsh.extra_steps * planned.memory_step,
-    given.target,
-    confidence,
+  spec enough = buffer + harsh.extra_steps * planned.memory_step
+  milder_bursts.milder_advertises_too(
+    camera, buffer, rounding, buffer, harsh.rating.count, confidence,
   )
+  milder_bursts.milder_advertises_too(camera, enough, rounding, enough, given.target, confidence)
   no_less(
     harsh.extra_megabytes,
     mild.extra_megabytes,
@@ -75,7 +72,7 @@ proof fn harsher_is_no_better(
       harsh.rating.outlooks[s][c].count <= mild.rating.outlooks[s][c].count
     }
   } by {
-    safe_grain.milder_meets_too(
+    milder_bursts.milder_meets_too(
       Trial { scene, card, buffer, rounding: camera.rounding },
       Trial { scene, card, buffer, rounding },
       harsh.rating.outlooks[s][c].count,

@@ -1,22 +1,24 @@
-// Shows that rounding up never makes a burst likelier to last, nor rounding down less likely.
+// Shows that a milder burst is never less likely to last than a harsher one. A larger buffer makes
+// a burst milder, and so does rounding down, while rounding up makes it harsher.
 import ../camera { Amount, Camera, Confidence, Rounding, Trial }
-import ../model { all_ways, can_advertise, lasting_ways, meets, ways_from }
+import ../model { all_ways, can_advertise, lasting_ways, meets, rounded, ways_from }
 import ./terms { by_size, level_with, ways_with }
 
-// Whether the first never makes an amount smaller, and the second never makes one larger.
-pub spec fn is_harsher(harsh: Rounding, mild: Rounding) -> Bool {
-  harsh is not :down(_) and mild is not :up(_)
+// Whether they're the same, or the first never makes an amount smaller and the second never makes
+// one larger.
+pub spec fn is_as_harsh(harsh: Rounding, mild: Rounding) -> Bool {
+  harsh == mild or (harsh is not :down(_) and mild is not :up(_))
 }
 
-spec fn is_harsher_trial(harsh: Trial, mild: Trial) -> Bool {
+spec fn is_as_harsh_trial(harsh: Trial, mild: Trial) -> Bool {
   identical(harsh.scene, mild.scene)
     and identical(harsh.card, mild.card)
-    and harsh.buffer == mild.buffer
-    and is_harsher(harsh.rounding, mild.rounding)
+    and harsh.buffer <= mild.buffer
+    and is_as_harsh(harsh.rounding, mild.rounding)
 }
 
 pub proof fn lasts_no_more_often(harsh: Trial, mild: Trial, frames: Int) {
-  require is_harsher_trial(harsh, mild)
+  require is_as_harsh_trial(harsh, mild)
   claim lasting_ways(harsh, frames) <= lasting_ways(mild, frames)
   claim all_ways(harsh, frames) == all_ways(mild, frames)
 
@@ -25,34 +27,37 @@ pub proof fn lasts_no_more_often(harsh: Trial, mild: Trial, frames: Int) {
 }
 
 pub proof fn milder_meets_too(harsh: Trial, mild: Trial, frames: Int, confidence: Confidence) {
-  require is_harsher_trial(harsh, mild)
+  require is_as_harsh_trial(harsh, mild)
   claim if meets(harsh, frames, confidence) { meets(mild, frames, confidence) }
 
   lasts_no_more_often(harsh, mild, frames)
 }
 
+// The harsher burst has the camera's own rounding and `buffer`, and the milder one has `rounding`
+// and `larger`.
 pub proof fn milder_advertises_too(
   harsh: Camera,
-  rounding: Rounding,
   buffer: Amount,
+  rounding: Rounding,
+  larger: Amount,
   frames: Int,
   confidence: Confidence,
 ) {
-  require is_harsher(harsh.rounding, rounding)
+  require is_as_harsh(harsh.rounding, rounding), buffer <= larger
   claim if can_advertise(harsh, buffer, frames, confidence) {
-    can_advertise(Camera { ..harsh, rounding }, buffer, frames, confidence)
+    can_advertise(Camera { ..harsh, rounding }, larger, frames, confidence)
   }
 
   prove every scene in harsh.scenes {
     every card in harsh.cards {
       if meets(Trial { scene, card, buffer, rounding: harsh.rounding }, frames, confidence) {
-        meets(Trial { scene, card, buffer, rounding }, frames, confidence)
+        meets(Trial { scene, card, buffer: larger, rounding }, frames, confidence)
       }
     }
   } by {
     milder_meets_too(
       Trial { scene, card, buffer, rounding: harsh.rounding },
-      Trial { scene, card, buffer, rounding },
+      Trial { scene, card, buffer: larger, rounding },
       frames,
       confidence,
     )
@@ -71,7 +76,7 @@ proof fn stays_fuller(
 ) {
   spec card = harsh.card
 
-  require is_harsher_trial(harsh, mild), ticks >= 0, high >= low
+  require is_as_harsh_trial(harsh, mild), ticks >= 0, high >= low
 
   claim ways_from(harsh, frames, ticks, high, is_paused)
     <= ways_from(mild, frames, ticks, low, is_paused)
@@ -88,6 +93,8 @@ proof fn stays_fuller(
       ways_with(size, harsh, frames - 1, high, is_paused)
         <= ways_with(size, mild, frames - 1, low, is_paused)
     } by {
+      rounds_no_lower(harsh.rounding, mild.rounding, high, low)
+      rounds_no_lower(harsh.rounding, mild.rounding, size.amount, size.amount)
       stays_fuller(
         harsh,
         mild,
@@ -102,4 +109,9 @@ proof fn stays_fuller(
     by_size(harsh, frames - 1, high, is_paused)
     by_size(mild, frames - 1, low, is_paused)
   }
+}
+
+proof fn rounds_no_lower(harsh: Rounding, mild: Rounding, high: Int, low: Int) {
+  require is_as_harsh(harsh, mild), high >= low
+  claim rounded(high, harsh) >= rounded(low, mild)
 }
