@@ -250,6 +250,7 @@ fn total_chance(sizes: [DescribedSize]) -> Fraction {
 
   var total = whole(0)
   for at, size in sizes {
+    // `total` is in lowest terms, so it has the value of the plain sum but not its digits.
     invariant total.equals(total_top(sizes[..at]), total_bottom(sizes[..at]))
 
     sum = total.add(size.chance)

@@ -94,7 +94,6 @@ proof fn stays_fuller(
         <= ways_with(size, mild, frames - 1, low, is_paused)
     } by {
       rounds_no_lower(harsh.rounding, mild.rounding, high, low)
-      rounds_no_lower(harsh.rounding, mild.rounding, size.amount, size.amount)
       stays_fuller(
         harsh,
         mild,
