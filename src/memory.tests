@@ -65,7 +65,7 @@ fn with_rare_pauses(odds: StateOdds) -> StateOdds {
 }
 
 test "the first guess for certainty is right, whichever sizes and pauses are rare" (
-  drawn: SmallTrial<0>,
+  drawn: SmallTrial<3>,
 ) {
   var trial = drawn.trial()
   trial.scene.sizes[0].weight = many
